@@ -1,0 +1,133 @@
+// A season in a valley: whose turn it is, which moves are allowed, and the releases.
+import arrays
+import ./canal { Canal }
+import ./field { Farmer, Field, Harvests, harvest }
+import ./valley { Valley, release_count }
+
+pub const moves_per_round = 3
+
+pub data Move { farmer: Farmer, gate: Size }
+pub type Stage = turn(Farmer) | release | harvest
+pub type Refusal = nobodys_turn | no_such_gate | reverses_last_move
+
+// `round` counts the releases so far, and `soaked` is the water that each field has had from them.
+pub type Game {
+  pub readonly canal: Canal,
+  pub readonly fields: List<Field>,
+  pub readonly releases: [Size; release_count],
+  pub readonly first_mover: Farmer,
+  pub readonly moves: List<Move> = [],
+  pub readonly round: Size = 0,
+  pub readonly soaked: List<Size>,
+  pub readonly drained: Size = 0,
+}
+  claim @fields.size == @canal.field_count and @soaked.size == @fields.size
+  claim @canal.gates.size >= 2
+
+  // Three moves come before each release, and nothing comes after the twelfth.
+  claim @round <= 12 and 3 * @round <= @moves.size <= min(3 * @round + 3, 36)
+
+  // Every unit that has been released is in a field or the drain.
+  claim @soaked.sum() + @drained == @releases[..@round].sum()
+
+  // No move reverses the one before it, even across a release.
+  claim every turn in 1..@moves.size { @moves[turn].gate != @moves[turn - 1].gate }
+
+  // Nobody has moved out of turn.
+  claim every turn, move in @moves { move.farmer == turn_order(@first_mover, turn / 3)[turn % 3] }
+
+// Returns the farmers in the order that they move in this round.
+pub fn turn_order(first_mover: Farmer, round: Size) -> [Farmer; 3] {
+  claim every farmer: Farmer { result.has(farmer) }
+  claim if round == 0 { result[0] == first_mover }
+
+  arrays.map([0, 1, 2], place => Farmer.all[(Int(first_mover) + round + place) % 3])
+}
+
+// Whoever opens one round closes the next, and the other two move up.
+pub proof fn order_rotates(first_mover: Farmer, round: Size) {
+  require round < release_count
+
+  spec now = turn_order(first_mover, round)
+  claim turn_order(first_mover, round + 1) == [now[1], now[2], now[0]]
+}
+
+pub fn Game.new(take valley: Valley) -> Game {
+  Valley { canal, fields, releases, first_mover } = take valley
+  Game { soaked: List.filled(fields.size, 0), canal, fields, releases, first_mover }
+}
+
+pub fn Game.stage(self) -> Stage {
+  claim (result is :harvest) == (@round == 12)
+  claim (result is :release) == (@moves.size == 3 * @round + 3)
+
+  if @round == release_count { return :harvest }
+  place = @moves.size - @round * moves_per_round
+  if place == moves_per_round { :release } else { :turn(turn_order(@first_mover, @round)[place]) }
+}
+
+// Returns the gate that was just moved, which the next farmer has to leave alone.
+pub fn Game.held_gate(self) -> Size? { @moves.last()?.gate }
+
+pub fn Game.refusal(self, gate: Size) -> Refusal? {
+  if @stage() is not :turn(_) { return :nobodys_turn }
+  if gate >= @canal.gates.size { return :no_such_gate }
+  if @held_gate() == gate { :reverses_last_move } else { none }
+}
+
+pub proof fn there_is_always_a_move(game: Game) {
+  claim if game.stage() is :turn(_) { game.refusal(0) is none or game.refusal(1) is none }
+}
+
+// Opens or closes a gate for the farmer whose turn it is.
+pub fn Game.move_gate(edit self, gate: Size) {
+  spec before = old self
+  claim succeeds
+    == (before.stage() is :turn(_)
+      and gate < before.canal.gates.size
+      and (before.moves.is_empty() or before.moves[before.moves.size - 1].gate != gate))
+  claim if fails { identical(self, before) }
+
+  // The move is recorded, and only that gate changes.
+  claim if succeeds and before.stage() is :turn(farmer) {
+    @moves == before.moves + [Move { farmer, gate }]
+      and @canal.gates.size == before.canal.gates.size
+      and every number, was in before.canal.gates {
+        @canal.gates[number].is_open == (was.is_open != (number == gate))
+      }
+  }
+
+  claim @soaked == before.soaked and @drained == before.drained and @round == before.round
+
+  if @refusal(gate) is some(reason) { fail reason }
+  :turn(farmer) = @stage() else panic("a move is refused outside a turn")
+  @canal.toggle(gate)
+  @moves.push(Move { farmer, gate })
+}
+
+// Lets this round's water run, which ends the round.
+pub fn Game.release(edit self) {
+  require @stage() is :release
+  claim @round == old @round + 1 and @moves == old @moves and @canal == old @canal
+
+  // Each field gets just the water that the gates lead to it.
+  claim every number, water in @canal.flow(@releases[old @round]).soaking {
+    @soaked[number] == (old @soaked)[number] + water
+  }
+
+  flow = @canal.flow(@releases[@round])
+  soak(edit @soaked, flow.soaking)
+  @drained += flow.drained
+  @round += 1
+}
+
+fn soak(edit soaked: List<Size>, water: [Size]) {
+  require water.size == soaked.size
+  claim soaked.size == (old soaked).size and soaked.sum() == (old soaked).sum() + water.sum()
+  claim every number, units in water { soaked[number] == (old soaked)[number] + units }
+
+  for number, units in water { soaked[number] += units }
+}
+
+// Returns what the fields would yield if they were harvested now.
+pub fn Game.harvests(self) -> Harvests { harvest(@fields, @soaked) }
