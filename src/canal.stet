@@ -102,3 +102,13 @@ pub fn Canal.flow(self, release: Size) -> Flow {
 
   flow
 }
+
+// Returns the water that each field would get from all of these releases, if no gate moved.
+pub fn Canal.soaking_from(self, releases: [Size]) -> List<Size> {
+  var totals: List<Size> = List.filled(@field_count, 0)
+  for release in releases {
+    for field, units in @flow(release).soaking { totals[field] += units }
+  }
+
+  totals
+}

@@ -32,6 +32,11 @@ test "a junction with no open gate spills to the drain" {
   expect sample([0, 1, 2]).flow(20).drained == 20
 }
 
+test "each of several releases has its own odd units" {
+  expect sample([]).soaking_from([1, 1, 1]) == [3, 0, 0]
+  expect sample([]).soaking_from([3]) == [1, 0, 1]
+}
+
 test "moving a gate twice puts it back" { expect sample([3, 3]) == sample([]) }
 
 // A slow model: units go down one at a time, and each junction deals them to its open gates like
