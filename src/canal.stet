@@ -43,6 +43,14 @@ pub fn Canal.toggle(edit self, gate: Size) {
   @gates[gate].is_open = not @gates[gate].is_open
 }
 
+pub fn Canal.toggled(self, gate: Size) -> Canal {
+  require gate < @gates.size
+
+  var changed = self
+  changed.toggle(gate)
+  changed
+}
+
 // Returns the numbers of a junction's open gates, from left to right.
 pub fn Canal.open_gates(self, junction: Size) -> List<Size> {
   claim every gate in result { gate < @gates.size }

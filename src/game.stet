@@ -131,3 +131,19 @@ fn soak(edit soaked: List<Size>, water: [Size]) {
 
 // Returns what the fields would yield if they were harvested now.
 pub fn Game.harvests(self) -> Harvests { harvest(@fields, @soaked) }
+
+// Returns the harvest that the season would end in if no gate moved again.
+pub fn Game.outlook(self) -> Harvests { @outlook_with(@canal) }
+
+// Returns what the outlook would be once this gate had moved.
+pub fn Game.outlook_after(self, gate: Size) -> Harvests {
+  require gate < @canal.gates.size
+
+  @outlook_with(@canal.toggled(gate))
+}
+
+fn Game.outlook_with(self, canal: Canal) -> Harvests {
+  var water = canal.soaking_from(@releases[@round..])
+  soak(edit water, @soaked)
+  harvest(@fields, water)
+}

@@ -1,3 +1,4 @@
+import ./generator { generate }
 import ./samples { one_junction }
 
 fn after_moves(gates: [Size]) -> Game {
@@ -42,4 +43,31 @@ test "the harvest comes after the twelfth release" {
   // The rounds end with gate 1 closed, then gate 0 and gate 1, then gate 0, and then neither.
   expect game.soaked == [21, 21, 51] and game.drained == 51
   expect game.harvests().sacks == [21, 21, 9]
+}
+
+test "the outlook counts the water so far and the releases to come" {
+  var game = after_moves([0, 3, 0])
+  game.release()
+  expect game.outlook().sacks == [12, 12, 12]         // Each field ends with 48 units.
+  expect game.outlook_after(3).sacks == [23, 23, 23]  // Each ends with 4 + 11 * 3.
+  expect game.outlook_after(0).sacks == [4, 0, 0]
+}
+
+test "only a move changes the outlook, as was foretold, and it ends as the harvest" (
+  number: u64,
+  choices: [u8; 36],
+) {
+  var game = Game.new(generate(number))
+  for choice in choices {
+    gate_count = game.canal.gates.size
+    wanted = Int(choice) % gate_count
+    gate = if game.held_gate() == wanted { (wanted + 1) % gate_count } else { wanted }
+    foretold = game.outlook_after(gate)
+    game.move_gate(gate)
+    expect game.outlook() == foretold
+    if game.stage() is :release { game.release() }
+    expect game.outlook() == foretold
+  }
+
+  expect game.stage() == :harvest and game.harvests() == game.outlook()
 }
