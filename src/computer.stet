@@ -1,0 +1,53 @@
+// How a computer farmer chooses a gate.
+import ./field { Farmer, Harvests }
+import ./game { Game }
+
+// How much a farmer cares about a sack of their own, and how much they grudge one to the rival
+// who's doing better and to the one who's doing worse.
+pub table Temper | own: Int | stronger_rival: Int | weaker_rival: Int {
+  steady         | 5        | 1                   | 1
+  jealous        | 4        | 2                   | 1
+}
+
+// Returns none for the person at the keyboard.
+pub table temper_of(farmer: Farmer) -> Temper? {
+  :you  => none
+  :mara => :steady
+  :osk  => :jealous
+}
+
+fn Temper.appeal(self, farmer: Farmer, outlook: Harvests) -> Int {
+  one = outlook.sacks[(Int(farmer) + 1) % 3]
+  other = outlook.sacks[(Int(farmer) + 2) % 3]
+  @own * outlook.of(farmer) - @stronger_rival * max(one, other) - @weaker_rival * min(one, other)
+}
+
+// All three harvests count. If a gate gives the farmer no less and neither rival more, and it
+// changes any of the three, the farmer prefers it.
+pub proof fn every_harvest_counts(
+  temper: Temper,
+  farmer: Farmer,
+  better: Harvests,
+  worse: Harvests,
+) {
+  require better != worse and better.of(farmer) >= worse.of(farmer)
+  require every rival: Farmer { rival == farmer or better.of(rival) <= worse.of(rival) }
+  claim temper.appeal(farmer, better) > temper.appeal(farmer, worse)
+}
+
+// Returns the allowed gate with the most appealing outlook, or the first of them in a tie.
+pub fn choose_gate(game: Game, farmer: Farmer, temper: Temper) -> Size {
+  require game.stage() == :turn(farmer)
+  claim game.refusal(result) is none
+  claim every gate in 0..game.canal.gates.size {
+    if game.refusal(gate) is none {
+      temper.appeal(farmer, game.outlook_after(gate))
+        <= temper.appeal(farmer, game.outlook_after(result))
+    }
+  }
+
+  allowed =
+    List.filled_by(game.canal.gates.size, gate => gate).filter(gate => game.refusal(gate) is none)
+  allowed.max_by(gate => temper.appeal(farmer, game.outlook_after(gate)))
+    else panic("a valley has two gates, and only one is held")
+}
