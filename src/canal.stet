@@ -51,19 +51,26 @@ pub fn Canal.toggled(self, gate: Size) -> Canal {
   changed
 }
 
-// Returns the numbers of a junction's open gates, from left to right.
+// Returns the numbers of a junction's gates, from left to right.
+pub fn Canal.gates_of(self, junction: Size) -> List<Size> {
+  claim every gate in result { gate < @gates.size }
+  claim every number, gate in @gates { result.has(number) == (gate.from == junction) }
+
+  var found = List<Size>()
+  for number, gate in @gates {
+    if gate.from == junction { found.push(number) }
+  }
+
+  found
+}
+
 pub fn Canal.open_gates(self, junction: Size) -> List<Size> {
   claim every gate in result { gate < @gates.size }
   claim every number, gate in @gates {
     result.has(number) == (gate.from == junction and gate.is_open)
   }
 
-  var open = List<Size>()
-  for number, gate in @gates {
-    if gate.from == junction and gate.is_open { open.push(number) }
-  }
-
-  open
+  @gates_of(junction).filter(gate => @gates[gate].is_open)
 }
 
 // Follows a release downhill. A junction with no open gate spills its water to the drain.

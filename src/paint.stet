@@ -1,0 +1,27 @@
+// The board's size and colors. It paints its own background, so that it looks the same on a light
+// terminal, and nothing is told by color alone.
+import extra/tui { Color, Frame, Run, Style }
+
+pub const columns = 80
+pub const rows = 24
+
+pub fn ink(color: u8, bold: Bool = false) -> Style {
+  Style { color: :numbered(color), background: :numbered(234), bold }
+}
+
+pub const plain = ink(252)
+pub const strong = ink(231, bold: true)
+pub const faint = ink(245)
+pub const water = ink(39)
+pub const changed = ink(226, bold: true)
+pub const bad = ink(203)
+
+pub fn blank(size: (Int, Int)) -> Frame {
+  var frame = Frame.new(size)
+  for row in 0..frame.rows { frame.put(0, row, " ".repeat(frame.columns), plain) }
+  frame
+}
+
+pub fn centered(edit frame: Frame, middle: Int, row: Int, text: Str, style: Style) {
+  frame.put(middle - (text.char_count() - 1) / 2, row, text, style)
+}
