@@ -133,17 +133,18 @@ fn soak(edit soaked: List<Size>, water: [Size]) {
 pub fn Game.harvests(self) -> Harvests { harvest(@fields, @soaked) }
 
 // Returns the harvest that the season would end in if no gate moved again.
-pub fn Game.outlook(self) -> Harvests { @outlook_with(@canal) }
+pub fn Game.outlook(self) -> Harvests { harvest(@fields, @season_totals(@canal)) }
 
 // Returns what the outlook would be once this gate had moved.
 pub fn Game.outlook_after(self, gate: Size) -> Harvests {
   require gate < @canal.gates.size
 
-  @outlook_with(@canal.toggled(gate))
+  harvest(@fields, @season_totals(@canal.toggled(gate)))
 }
 
-fn Game.outlook_with(self, canal: Canal) -> Harvests {
+// Returns the water that each field would end with, if the remaining releases ran through `canal`.
+pub fn Game.season_totals(self, canal: Canal) -> List<Size> {
   var water = canal.soaking_from(@releases[@round..])
   soak(edit water, @soaked)
-  harvest(@fields, water)
+  water
 }

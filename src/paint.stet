@@ -1,6 +1,7 @@
 // The board's size and colors. It paints its own background, so that it looks the same on a light
 // terminal, and nothing is told by color alone.
 import extra/tui { Color, Frame, Run, Style }
+import ./field { Condition, Farmer }
 
 pub const columns = 80
 pub const rows = 24
@@ -14,7 +15,22 @@ pub const strong = ink(231, bold: true)
 pub const faint = ink(245)
 pub const water = ink(39)
 pub const changed = ink(226, bold: true)
+pub const good = ink(113)
 pub const bad = ink(203)
+
+pub table farmer(farmer: Farmer) -> Style {
+  :you  => ink(221, bold: true)
+  :mara => ink(177, bold: true)
+  :osk  => ink(209, bold: true)
+}
+
+pub table condition(condition: Condition) -> Style {
+  :parched => ink(167)
+  :thirsty => ink(180)
+  :thrived => good
+  :soggy   => ink(116)
+  :flooded => ink(69)
+}
 
 pub fn blank(size: (Int, Int)) -> Frame {
   var frame = Frame.new(size)
