@@ -76,6 +76,10 @@ fn Picture.draw_gate(self, edit frame: Frame, gate: Size, is_held: Bool, is_sele
   text = if is_open { "({letter(gate)})" } else { "█{letter(gate)}█" }
   style = if is_selected { paint.changed } else if is_open { paint.strong } else { closed_gate }
   frame.put(at.column - 1, at.row, text, style)
+  if not is_open {
+    frame.put(at.column, at.row, "{letter(gate)}", Style { ..style, reverse: true })
+  }
+
   if is_selected { frame.put(at.column - 2, at.row, "»", paint.changed) }
   if is_held { frame.put(at.column + 2, at.row, "×", paint.bad) }
 }

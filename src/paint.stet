@@ -1,6 +1,6 @@
 // The board's size and colors. It paints its own background, so that it looks the same on a light
 // terminal, and nothing is told by color alone.
-import extra/tui { Color, Frame, Run, Style }
+import extra/tui { Frame, Run, Style }
 import ./field { Condition, Farmer }
 
 pub const columns = 80
@@ -40,4 +40,15 @@ pub fn blank(size: (Int, Int)) -> Frame {
 
 pub fn centered(edit frame: Frame, middle: Int, row: Int, text: Str, style: Style) {
   frame.put(middle - (text.char_count() - 1) / 2, row, text, style)
+}
+
+// Lists keys, each with what it does, on the bottom row.
+pub fn key_line(edit frame: Frame, keys: [(Text, Text)]) {
+  var runs = List<Run>()
+  for (key, action) in keys {
+    runs.push(Run { text: key, style: plain })
+    runs.push(Run { text: " {action}   ", style: faint })
+  }
+
+  frame.put_row(1, rows - 1, runs)
 }
