@@ -1,10 +1,11 @@
 // Which screen is shown, what each key does, and how long the computer's steps take.
 import extra/term_ui as ui
 import extra/tui { Frame }
-import ./app { App }
+import ./app { App, random_valley }
 import ./board
 import ./canal_map { letter }
 import ./paint
+import ./results
 
 // A computer farmer's move is shown for this long before it's made.
 const thinking_time = 1800ms
@@ -12,7 +13,7 @@ const release_time = 1500ms
 
 // This runs again after every key or timer, so the state only changes inside a handler.
 pub fn show(edit app: App) {
-  play(edit app)
+  if app.game.stage() is :harvest { offer_another(edit app) } else { play(edit app) }
   if ui.is_pressed(:char('q')) { ui.quit() }
   ui.canvas((edit frame) => draw_centered(edit frame, app))
 }
@@ -32,10 +33,15 @@ fn play(edit app: App) {
   }
 }
 
+fn offer_another(edit app: App) {
+  if ui.is_pressed(:char('n')) { app = App.new(random_valley()) }
+  if ui.is_pressed(:char('r')) { app = App.new(app.valley_number) }
+}
+
 fn draw_centered(edit frame: Frame, app: App) {
   var page = paint.blank((paint.columns, paint.rows))
   if app.game.stage() is :harvest {
-    page.put(1, 0, "The season is over.", paint.strong)
+    results.draw(edit page, app)
   } else {
     board.draw(edit page, app)
   }
@@ -60,6 +66,6 @@ fn keys(app: App) -> List<(Text, Text)> {
       ("q", "quit"),
     ]
     :turn(_) | :release => [("Space", "hurry"), ("q", "quit")]
-    :harvest => [("q", "quit")]
+    :harvest => [("n", "new valley"), ("r", "replay this one"), ("q", "quit")]
   }
 }

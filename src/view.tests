@@ -90,3 +90,33 @@ test "the water runs once all three have moved" {
   expect sitting.press("b\r  ").contains("23 units run down")
   expect sitting.wait(2s).contains("Release 2/12")
 }
+
+// Plays on to the harvest. On your turns it moves the first of these gates that's allowed.
+fn Sitting.finish(edit self, gate: Char, other: Char) -> Text {
+  while @app.game.stage() is not :harvest {
+    if @app.is_your_turn() and @press("{gate}").contains("was just moved") { _ = @press("{other}") }
+    _ = @press("\r")
+  }
+
+  @screen()
+}
+
+test "the harvest shows who thrived, who was flooded and where the water went" {
+  lines = sit_down(2).finish('a', 'd').lines().map(line => line.words().list().join(" "))
+  expect lines[0] == "The harvest is in. Mara wins, with 35 sacks."
+  expect lines[2].starts_with("Mara") and lines[2].ends_with("35 of 67 sacks")
+  expect lines[3] == "beans thrived (12) wheat flooded (8) rice parched (15)"
+  expect lines[8].starts_with("You") and lines[8].ends_with("16 of 67 sacks")
+  expect lines[15] == "92 10/21 1/21 9/33 12/13 5/13 34/21 57/13 15/33 15/33"
+  expect lines[16] == "parched parched parched thrived parched flooded flooded parched parched"
+  expect lines[19] == "Of 250 units released, 158 soaked into the fields and 92 ran to the drain."
+}
+
+test "after the harvest, r replays the valley and n starts another" {
+  var sitting = sit_down(2)
+  _ = sitting.finish('a', 'd')
+  expect sitting.press("r") == sit_down(2).screen()
+  _ = sitting.finish('a', 'd')
+  Random.below.answer_next(40)
+  expect sitting.press("n") == sit_down(41).screen()
+}
