@@ -5,6 +5,9 @@ import ./field { Farmer, Harvests }
 import ./game { Game }
 import ./generator { generate }
 
+// A release is shown in this many steps before it soaks in.
+pub const release_steps = 16
+
 // A move that has been made, with the outlook on either side of it.
 pub data Report { gate: Size, opened: Bool, before: Harvests, after: Harvests }
 
@@ -14,6 +17,7 @@ pub type App {
   pub readonly valley_number: u64,
   pub readonly game: Game,
   pub readonly selected: Size? = none,
+  pub readonly release_step: Size = 0,
   pub readonly last_moves: Map<Farmer, Report> = Map(),
 }
 
@@ -62,7 +66,15 @@ pub fn App.proceed(edit self) {
   @begin_stage()
 }
 
+pub fn App.advance_water(edit self) {
+  require @game.stage() is :release
+
+  @release_step += 1
+  if @release_step == release_steps { @proceed() }
+}
+
 fn App.begin_stage(edit self) {
+  @release_step = 0
   @selected = none
   if @game.stage() is :turn(farmer) and temper_of(farmer) is some(temper) {
     @selected = choose_gate(@game, farmer, temper)

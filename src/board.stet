@@ -19,6 +19,7 @@ pub fn draw(edit frame: Frame, app: App) {
     release: game.releases[game.round],
     held: game.held_gate(),
     selected: app.selected,
+    front: if game.stage() is :release { app.release_step } else { none },
   }
 
   draw_heading(edit frame, app)

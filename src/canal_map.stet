@@ -5,11 +5,25 @@ import ./canal { Canal, Flow }
 import ./layout { Layout, plots_row }
 import ./paint
 
-const dry = paint.ink(240)
 const closed_gate = paint.ink(173, bold: true)
 
-// If `selected` is a gate that may move, the map shows the canal as it would be after that.
-pub data Scene { canal: Canal, release: Size, held: Size? = none, selected: Size? = none }
+// How a stretch of the canal looks. It's `ready` if water will run there, and `rushing` while it
+// does.
+table Stretch | left: Str | bar: Str | right: Str | channel: Str | style: Style {
+  dry         | "┌"       | "─"      | "┐"        | "┊"          | paint.ink(240)
+  ready       | "┏"       | "━"      | "┓"        | "┃"          | paint.water
+  rushing     | "╔"       | "═"      | "╗"        | "║"          | paint.ink(159, bold: true)
+}
+
+// If `selected` is a gate that may move, the map shows the canal as it would be after that. During
+// a release, `front` is the row that the water has reached.
+pub data Scene {
+  canal: Canal,
+  release: Size,
+  held: Size? = none,
+  selected: Size? = none,
+  front: Size? = none,
+}
 
 // A gate's letter is also the key that selects it.
 pub fn letter(gate: Size) -> Char { Char(u8('a' + gate)) }
@@ -26,51 +40,49 @@ pub fn draw(edit frame: Frame, scene: Scene) {
     flow: canal.flow(scene.release),
     flow_before: scene.canal.flow(scene.release),
     canal,
+    scene,
   }
 
   top = picture.layout.junctions[0]
-  paint.centered(
-    edit frame,
-    top.column,
-    top.row - 1,
-    "≈≈≈≈≈≈≈ {scene.release} ≈≈≈≈≈≈≈",
-    paint.water,
-  )
-  for gate in 0..picture.canal.gates.size {
+  reservoir = "≈≈≈≈≈≈≈ {scene.release} ≈≈≈≈≈≈≈"
+  paint.centered(edit frame, top.column, top.row - 1, reservoir, paint.water)
+  for gate in 0..canal.gates.size {
     picture.draw_channel(edit frame, gate)
-    picture.draw_gate(
-      edit frame,
-      gate,
-      is_held: scene.held == gate,
-      is_selected: scene.selected == gate,
-    )
+    picture.draw_gate(edit frame, gate)
   }
 
-  for junction in 0..picture.canal.junctions.size { picture.draw_junction(edit frame, junction) }
+  for junction in 0..canal.junctions.size { picture.draw_junction(edit frame, junction) }
 }
 
-data Picture { canal: Canal, layout: Layout, flow: Flow, flow_before: Flow }
+// `canal` and `flow` include the selected gate's move, and `flow_before` doesn't.
+data Picture { scene: Scene, canal: Canal, layout: Layout, flow: Flow, flow_before: Flow }
+
+fn Picture.stretch(self, units: Size, row: Int) -> Stretch {
+  if units == 0 { return :dry }
+  if @scene.front is some(front) and row <= front { :rushing } else { :ready }
+}
 
 fn Picture.draw_junction(self, edit frame: Frame, junction: Size) {
   arrow = @layout.junctions[junction]
   units = @flow.reaching[junction]
-  style = if units > 0 { paint.water } else { dry }
+  stretch = @stretch(units, arrow.row)
   gates = @canal.gates_of(junction)
   left = @layout.gates[gates[0]].column
   between = @layout.gates[gates[gates.size - 1]].column - left - 1
-  bar = if units > 0 { "┏{"━".repeat(between)}┓" } else { "┌{"─".repeat(between)}┐" }
-  frame.put(left, arrow.row, bar, style)
+  bar = "{stretch.left}{stretch.bar.repeat(between)}{stretch.right}"
+  frame.put(left, arrow.row, bar, stretch.style)
 
   // With three gates, the arrow stands in for the middle one's branch.
   glyph = if @canal.junctions[junction] is :left { "◄" } else { "►" }
-  frame.put(arrow.column, arrow.row, glyph, if units > 0 { paint.strong } else { dry })
+  frame.put(arrow.column, arrow.row, glyph, if units > 0 { paint.strong } else { stretch.style })
 
   if units > 0 and @canal.open_gates(junction).is_empty() {
     paint.centered(edit frame, arrow.column, arrow.row + 2, "spill {units}", paint.bad)
   }
 }
 
-fn Picture.draw_gate(self, edit frame: Frame, gate: Size, is_held: Bool, is_selected: Bool) {
+fn Picture.draw_gate(self, edit frame: Frame, gate: Size) {
+  is_selected = @scene.selected == gate
   at = @layout.gates[gate]
   is_open = @canal.gates[gate].is_open
   text = if is_open { "({letter(gate)})" } else { "█{letter(gate)}█" }
@@ -81,7 +93,7 @@ fn Picture.draw_gate(self, edit frame: Frame, gate: Size, is_held: Bool, is_sele
   }
 
   if is_selected { frame.put(at.column - 2, at.row, "»", paint.changed) }
-  if is_held { frame.put(at.column + 2, at.row, "×", paint.bad) }
+  if @scene.held == gate { frame.put(at.column + 2, at.row, "×", paint.bad) }
 }
 
 // Draws the channel below a gate, with its units at the lower end.
@@ -95,21 +107,14 @@ fn Picture.draw_channel(self, edit frame: Frame, gate: Size) {
 
   units = @flow.through[gate]
   for row in at.row + 1..end {
-    if units > 0 {
-      frame.put(at.column, row, "┃", paint.water)
-    } else {
-      frame.put(at.column, row, "┊", dry)
-    }
+    stretch = @stretch(units, row)
+    frame.put(at.column, row, stretch.channel, stretch.style)
   }
 
   before = @flow_before.through[gate]
   if units != before {
-    frame.put(
-      at.column + 1,
-      end - 1,
-      "{units}{if units > before { "↑" } else { "↓" }}",
-      paint.changed,
-    )
+    trend = if units > before { "↑" } else { "↓" }
+    frame.put(at.column + 1, end - 1, "{units}{trend}", paint.changed)
   } else if units > 0 {
     frame.put(at.column + 1, end - 1, "{units}", paint.water)
   }

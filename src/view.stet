@@ -9,7 +9,7 @@ import ./results
 
 // A computer farmer's move is shown for this long before it's made.
 const thinking_time = 1800ms
-const release_time = 1500ms
+const release_step_time = 100ms
 
 // This runs again after every key or timer, so the state only changes inside a handler.
 pub fn show(edit app: App) {
@@ -29,7 +29,7 @@ fn play(edit app: App) {
   match app.game.stage() {
     :turn(:you) | :harvest => {}
     :turn(_) => if ui.after("move {app.game.moves.size}", thinking_time) { app.proceed() }
-    :release => if ui.after("release {app.game.round}", release_time) { app.proceed() }
+    :release => if ui.every("water", release_step_time) { app.advance_water() }
   }
 }
 

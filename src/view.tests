@@ -85,10 +85,14 @@ test "the gate just moved is refused, with the reason" {
   expect sitting.app.game.moves.size == 1
 }
 
-test "the water runs once all three have moved" {
+test "the water runs downhill once all three have moved, and then soaks in" {
   var sitting = sit_down(2)
-  expect sitting.press("b\r  ").contains("23 units run down")
-  expect sitting.wait(2s).contains("Release 2/12")
+  start = sitting.press("h\r  ")
+  expect start.contains("23 units run down") and not start.contains("║")
+  halfway = sitting.wait(500ms).lines().map(line => line.contains("║"))
+  expect halfway[4] and not halfway[10]
+  expect sitting.wait(500ms).lines()[10].contains("║") and sitting.app.game.round == 0
+  expect sitting.wait(1s).contains("Release 2/12")
 }
 
 // Plays on to the harvest. On your turns it moves the first of these gates that's allowed.
