@@ -9,7 +9,6 @@ import ./paint
 import ./plots
 
 const table_row = 18
-const message_row = 22
 
 pub fn draw(edit frame: Frame, app: App) {
   game = app.game
@@ -26,7 +25,7 @@ pub fn draw(edit frame: Frame, app: App) {
   canal_map.draw(edit frame, scene)
   plots.draw(edit frame, game, canal)
   draw_farmers(edit frame, app)
-  frame.put_row(1, message_row, message(app, canal))
+  frame.put_row(1, paint.message_row, message(app, canal))
 }
 
 fn draw_heading(edit frame: Frame, app: App) {

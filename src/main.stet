@@ -20,11 +20,11 @@ Options is cli.Cli { valley as "VALLEY" }
 const time_to_stop = 5s
 
 // Takes over the terminal, runs the view until it ends, and then puts the terminal back.
-fn run_on_screen(edit app: App) -> ui.Ending {
+fn run_on_screen(edit state: view.State) -> ui.Ending {
   (ending, received) = terminal.full_screen(time_to_stop, screen => with ScreenIo = screen.io() {
     // The game takes single keys, so Esc and a quick letter are two of them.
     options = ui.Options { uses_mouse: false, uses_alt: false }
-    ui.run(edit app, options, (edit draft, edit provider) => with ui.View = edit provider {
+    ui.run(edit state, options, (edit draft, edit provider) => with ui.View = edit provider {
       view.show(edit draft)
     })
   })
@@ -36,8 +36,8 @@ fn run_on_screen(edit app: App) -> ui.Ending {
 
 fn main() -> u8 {
   options = cli.read<Options>("sluice") catch e { return cli.report(e) }
-  var app = App.new(options.valley else random_valley())
-  ending = run_on_screen(edit app) catch e {
+  var state = view.State { app: App.new(options.valley else random_valley()) }
+  ending = run_on_screen(edit state) catch e {
     return io.report(1, "sluice: can't use the terminal: {e}")
   }
 

@@ -5,6 +5,7 @@ import ./field { Condition, Farmer }
 
 pub const columns = 80
 pub const rows = 24
+pub const message_row = rows - 2
 
 pub fn ink(color: u8, bold: Bool = false) -> Style {
   Style { color: :numbered(color), background: :numbered(234), bold }

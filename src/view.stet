@@ -1,9 +1,10 @@
-// Which screen is shown, what each key does, and how long the computer's steps take.
+// Which page is shown, what each key does, and how long the computer's steps take.
 import extra/term_ui as ui
 import extra/tui { Frame }
 import ./app { App, random_valley }
 import ./board
 import ./canal_map { letter }
+import ./help
 import ./paint
 import ./results
 
@@ -11,11 +12,60 @@ import ./results
 const thinking_time = 1800ms
 const release_step_time = 100ms
 
+// The game only goes on while the page is `game`.
+pub type Page = help | game | confirm_quit
+
+pub data State { app: App, page: Page = :help }
+
 // This runs again after every key or timer, so the state only changes inside a handler.
-pub fn show(edit app: App) {
-  if app.game.stage() is :harvest { offer_another(edit app) } else { play(edit app) }
-  if ui.is_pressed(:char('q')) { ui.quit() }
-  ui.canvas((edit frame) => draw_centered(edit frame, app))
+pub fn show(edit state: State) {
+  ui.with_size((columns, rows) => {
+    if columns < paint.columns or rows < paint.rows {
+      ui.text("Paused. The valley needs a window of {paint.columns} by {paint.rows}, or q quits.")
+      if ui.is_pressed(:char('q')) { ui.quit() }
+    } else {
+      handle_events(edit state)
+      ui.canvas((edit frame) => draw_centered(edit frame, state))
+    }
+  })
+}
+
+fn handle_events(edit state: State) {
+  match state.page {
+    :help => {
+      if is_go_pressed() or ui.is_pressed(:escape) or ui.is_pressed(:char('?')) {
+        state.page = :game
+      }
+
+      if ui.is_pressed(:char('q')) { ask_to_quit(edit state) }
+    }
+    :game => {
+      if state.app.game.stage() is :harvest {
+        offer_another(edit state.app)
+      } else {
+        play(edit state.app)
+      }
+
+      if ui.is_pressed(:char('?')) { state.page = :help }
+      if ui.is_pressed(:char('q')) { ask_to_quit(edit state) }
+    }
+    :confirm_quit => {
+      if ui.is_pressed(:char('y')) { ui.quit() }
+      if ui.is_pressed(:char('n')) or ui.is_pressed(:escape) { state.page = :game }
+    }
+  }
+}
+
+fn is_go_pressed() -> Bool { ui.is_pressed(:enter) or ui.is_pressed(:char(' ')) }
+
+// The q key is next to gate a's, so a season that's under way isn't lost to one slip.
+fn ask_to_quit(edit state: State) {
+  game = state.app.game
+  if game.moves.is_empty() or game.stage() is :harvest {
+    ui.quit()
+  } else {
+    state.page = :confirm_quit
+  }
 }
 
 fn play(edit app: App) {
@@ -24,7 +74,7 @@ fn play(edit app: App) {
   }
 
   if ui.is_pressed(:escape) { app.let_go() }
-  if ui.is_pressed(:enter) or ui.is_pressed(:char(' ')) { app.proceed() }
+  if is_go_pressed() { app.proceed() }
 
   match app.game.stage() {
     :turn(:you) | :harvest => {}
@@ -38,34 +88,42 @@ fn offer_another(edit app: App) {
   if ui.is_pressed(:char('r')) { app = App.new(app.valley_number) }
 }
 
-fn draw_centered(edit frame: Frame, app: App) {
+fn draw_centered(edit frame: Frame, state: State) {
   var page = paint.blank((paint.columns, paint.rows))
-  if app.game.stage() is :harvest {
-    results.draw(edit page, app)
+  if state.page is :help {
+    help.draw(edit page)
+  } else if state.app.game.stage() is :harvest {
+    results.draw(edit page, state.app)
   } else {
-    board.draw(edit page, app)
+    board.draw(edit page, state.app)
   }
 
-  paint.key_line(edit page, keys(app))
+  if state.page is :confirm_quit {
+    page.put(1, paint.message_row, "Give up this season?".pad_end(paint.columns), paint.changed)
+  }
 
+  paint.key_line(edit page, keys(state))
+
+  // While the window is being resized, the frame can be smaller than the page for a pass.
+  left = max(frame.columns - paint.columns, 0) / 2
+  top = max(frame.rows - paint.rows, 0) / 2
   frame = paint.blank((frame.columns, frame.rows))
-  frame.put_frame(
-    max(frame.columns - paint.columns, 0) / 2,
-    max(frame.rows - paint.rows, 0) / 2,
-    page,
-  )
+  frame.put_frame(left, top, page)
 }
 
-fn keys(app: App) -> List<(Text, Text)> {
-  last_letter = letter(app.game.canal.gates.size - 1)
+fn keys(state: State) -> List<(Text, Text)> {
+  match state.page {
+    :help => [("Enter", "play"), ("q", "quit")]
+    :game => game_keys(state.app) + [("?", "rules"), ("q", "quit")]
+    :confirm_quit => [("y", "quit"), ("n", "play on")]
+  }
+}
+
+fn game_keys(app: App) -> List<(Text, Text)> {
+  gates = "a-{letter(app.game.canal.gates.size - 1)}"
   match app.game.stage() {
-    :turn(:you) => [
-      ("a-{last_letter}", "try a gate"),
-      ("Enter", "move it"),
-      ("Esc", "let go"),
-      ("q", "quit"),
-    ]
-    :turn(_) | :release => [("Space", "hurry"), ("q", "quit")]
-    :harvest => [("n", "new valley"), ("r", "replay this one"), ("q", "quit")]
+    :turn(:you) => [(gates, "try a gate"), ("Enter", "move it"), ("Esc", "let go")]
+    :turn(_) | :release => [("Space", "hurry")]
+    :harvest => [("n", "new valley"), ("r", "replay this one")]
   }
 }

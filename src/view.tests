@@ -1,15 +1,17 @@
 // A Session runs the view with no terminal. You move first in valley 2, and Osk does in valley 3.
 
-type Sitting { app: App, session: ui.Session }
+type Sitting { state: State, session: ui.Session }
 
+// Starts the program, and leaves the page of rules.
 fn sit_down(valley_number: u64) -> Sitting {
-  var sitting = Sitting { app: App.new(valley_number), session: ui.Session.new((80, 24)) }
-  _ = sitting.screen()
+  state = State { app: App.new(valley_number) }
+  var sitting = Sitting { state, session: ui.Session.new((80, 24)) }
+  _ = sitting.press("\r")
   sitting
 }
 
 fn Sitting.screen(edit self) -> Text {
-  frame = @session.render((edit provider) => with ui.View = edit provider { show(edit @app) })
+  frame = @session.render((edit provider) => with ui.View = edit provider { show(edit @state) })
   frame.text()
 }
 
@@ -39,7 +41,7 @@ test "a letter only tries a gate, and shows its effect on all three harvests" {
     " Enter closes b. Its junction splits 23 as 11 + 12, odd units to the right.",
   ]
   expect sitting.press(escape).contains("Your turn")
-  expect sitting.app.game.moves.is_empty()
+  expect sitting.state.app.game.moves.is_empty()
 }
 
 test "Enter moves the gate, with the effect that was shown" {
@@ -60,15 +62,15 @@ test "the message says how the gate's junction would divide its water" {
 test "your turn waits for you, and Enter does nothing until you pick a gate" {
   var sitting = sit_down(2)
   _ = sitting.press("\r z")
-  expect sitting.wait(5s).contains("Your turn") and sitting.app.game.moves.is_empty()
+  expect sitting.wait(5s).contains("Your turn") and sitting.state.app.game.moves.is_empty()
 }
 
 test "the computer shows its move, and makes it by itself or when hurried" {
   var sitting = sit_down(3)
-  chosen = sitting.app.selected
+  chosen = sitting.state.app.selected
   _ = sitting.wait(thinking_time - 100ms)
-  expect sitting.app.game.moves.is_empty()
-  expect sitting.wait(100ms).contains("Your turn") and sitting.app.game.held_gate() == chosen
+  expect sitting.state.app.game.moves.is_empty()
+  expect sitting.wait(100ms).contains("Your turn") and sitting.state.app.game.held_gate() == chosen
   expect sit_down(3).press(" ") == sitting.screen()
 }
 
@@ -80,9 +82,9 @@ test "you can't pick a computer farmer's gate for it" {
 test "the gate just moved is refused, with the reason" {
   var sitting = sit_down(3)
   _ = sitting.press(" ")
-  held = letter(sitting.app.game.moves[0].gate)
+  held = letter(sitting.state.app.game.moves[0].gate)
   expect sitting.press("{held}\r").contains("Gate {held} was just moved")
-  expect sitting.app.game.moves.size == 1
+  expect sitting.state.app.game.moves.size == 1
 }
 
 test "the water runs downhill once all three have moved, and then soaks in" {
@@ -91,14 +93,17 @@ test "the water runs downhill once all three have moved, and then soaks in" {
   expect start.contains("23 units run down") and not start.contains("║")
   halfway = sitting.wait(500ms).lines().map(line => line.contains("║"))
   expect halfway[4] and not halfway[10]
-  expect sitting.wait(500ms).lines()[10].contains("║") and sitting.app.game.round == 0
+  expect sitting.wait(500ms).lines()[10].contains("║") and sitting.state.app.game.round == 0
   expect sitting.wait(1s).contains("Release 2/12")
 }
 
 // Plays on to the harvest. On your turns it moves the first of these gates that's allowed.
 fn Sitting.finish(edit self, gate: Char, other: Char) -> Text {
-  while @app.game.stage() is not :harvest {
-    if @app.is_your_turn() and @press("{gate}").contains("was just moved") { _ = @press("{other}") }
+  while @state.app.game.stage() is not :harvest {
+    if @state.app.is_your_turn() and @press("{gate}").contains("was just moved") {
+      _ = @press("{other}")
+    }
+
     _ = @press("\r")
   }
 
@@ -123,4 +128,45 @@ test "after the harvest, r replays the valley and n starts another" {
   _ = sitting.finish('a', 'd')
   Random.below.answer_next(40)
   expect sitting.press("n") == sit_down(41).screen()
+}
+
+test "the rules fit on their page, and the game waits while they're shown" {
+  var sitting = sit_down(3)
+  rules = sitting.press("?")
+  expect rules.contains("it all drains.") and rules.contains("whoever is ahead.")
+  expect sitting.wait(3s) == rules and sitting.state.app.game.moves.is_empty()
+  expect sitting.press(escape) == sit_down(3).screen()
+}
+
+test "q asks first only while a season is under way" {
+  var fresh = sit_down(2)
+  _ = fresh.press("q")
+  expect fresh.session.has_quit()
+
+  var sitting = sit_down(2)
+  expect sitting.press("b\rq").contains("Give up this season?")
+  expect sitting.wait(3s).contains("Give up") and sitting.state.app.game.moves.size == 1
+  expect not sitting.press("n").contains("Give up") and not sitting.session.has_quit()
+  _ = sitting.press("qy")
+  expect sitting.session.has_quit()
+
+  var finished = sit_down(2)
+  _ = finished.finish('a', 'd')
+  _ = finished.press("q")
+  expect finished.session.has_quit()
+}
+
+test "the game pauses in a window that's too small, and is centered in a large one" {
+  var sitting = sit_down(3)
+  sitting.session.resize(each((79, 24), (80, 23)))
+  expect sitting.wait(3s).contains("needs a window of 80 by 24")
+  expect sitting.state.app.game.moves.is_empty()
+  sitting.session.resize((100, 30))
+  expect sitting.screen().lines()[3].starts_with("{" ".repeat(11)}Valley 3")
+}
+
+test "a screen of any size can be drawn" (columns: u8, rows: u8) {
+  var sitting = sit_down(2)
+  sitting.session.resize((Int(columns), Int(rows)))
+  expect sitting.screen().contains("Outlook") == (columns >= 80 and rows >= 24)
 }

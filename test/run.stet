@@ -26,11 +26,13 @@ fn main() {
   :started(child) = exec.start("{program} 2", options) else panic("it didn't start")
   terminal = Exec.stream(child, :input) else panic("it has no terminal")
   var screen = tui.Pane.new(80, 24, 0)
+  wait_for(terminal, edit screen, "Turns at the Sluice")
+  terminal.add("\r".bytes)
   wait_for(terminal, edit screen, "Your turn")
   terminal.add("b\r".bytes)
   wait_for(terminal, edit screen, "closed b")
   wait_for(terminal, edit screen, "Release 2/12")  // The computer plays on by the real clock.
-  terminal.add("q".bytes)
+  terminal.add("qy".bytes)
 
   // Read to the end, since it can't end while the terminal's buffer is full.
   while tasks.limit_waits(10s, () => terminal.next()) is not none {}

@@ -1,0 +1,34 @@
+// The page of rules, which is shown at the start and whenever the player asks for it.
+import extra/tui { Frame }
+import ./paint
+
+// Each line has a label for the margin, and its text.
+const lines: List<(Text, Text)> = [
+  ("Aim", "Have the most sacks after twelve releases of water."),
+  ("", ""),
+  ("Turns", "Before each release, each farmer must open or close one gate, and"),
+  ("", "the order rotates. Nobody may reverse the move just made."),
+  ("", "  (a) is open     █a█ is closed     × was just moved"),
+  ("", ""),
+  ("Water", "A junction divides it evenly among its open gates. The odd units"),
+  ("", "go one to a gate, starting from the side that its arrow points to."),
+  ("", "  7 ◄ is 4 + 3     7 ► is 3 + 4     With no gate open, it all drains."),
+  ("", ""),
+  ("Fields", "Each unit grows a sack, until the field has all that it wants for"),
+  ("", "the season. Each unit after that rots one."),
+  ("", "  9/21 has had 9 and wants 21     → 30 is heading for 30, too wet"),
+  ("", ""),
+  ("Outlook", "The sacks that each farmer would end with if no gate moved again."),
+  ("", "Try a gate to see how it changes all three, before you move it."),
+  ("", ""),
+  ("Rivals", "Mara mostly minds her own crops. Osk is jealous of whoever is ahead."),
+]
+
+pub fn draw(edit frame: Frame) {
+  title = "≈≈≈≈≈≈≈  Turns at the Sluice  ≈≈≈≈≈≈≈"
+  paint.centered(edit frame, paint.columns / 2, 1, title, paint.water)
+  for row, (label, text) in lines {
+    frame.put(1, 3 + row, label, paint.farmer(:you))
+    frame.put(10, 3 + row, text, if text.starts_with(" ") { paint.water } else { paint.plain })
+  }
+}
