@@ -8,6 +8,8 @@ import ./generator { generate }
 // A release is shown in this many steps before it soaks in.
 pub const release_steps = 16
 
+pub type Direction = left | right | up | down
+
 // A move that has been made, with the outlook on either side of it.
 pub data Report { gate: Size, opened: Bool, before: Harvests, after: Harvests }
 
@@ -43,6 +45,21 @@ pub fn App.select(edit self, gate: Size) {
   require gate < @game.canal.gates.size
 
   if @is_your_turn() { @selected = gate }
+}
+
+// Left and right go through the gates in the order of their letters. Up and down follow the water.
+// With nothing selected, any direction starts at the first gate.
+pub fn App.step_selection(edit self, direction: Direction) {
+  gate = @selected else return @select(0)
+  gates = @game.canal.gates
+  next: Size? = match direction {
+    :left => Size((gate - 1).floor_mod(gates.size))
+    :right => Size((gate + 1) % gates.size)
+    :up => gates.find_where(above => above.to == :junction(gates[gate].from))
+    :down => gates.find_where(below => gates[gate].to == :junction(below.from))
+  }
+
+  if next is some(found) { @select(found) }
 }
 
 pub fn App.let_go(edit self) {

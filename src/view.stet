@@ -73,6 +73,10 @@ fn play(edit app: App) {
     if ui.is_pressed(:char(letter(gate))) { app.select(gate) }
   }
 
+  if ui.is_pressed(:left) { app.step_selection(:left) }
+  if ui.is_pressed(:right) { app.step_selection(:right) }
+  if ui.is_pressed(:up) { app.step_selection(:up) }
+  if ui.is_pressed(:down) { app.step_selection(:down) }
   if ui.is_pressed(:escape) { app.let_go() }
   if is_go_pressed() { app.proceed() }
 
@@ -120,7 +124,7 @@ fn keys(state: State) -> List<(Text, Text)> {
 }
 
 fn game_keys(app: App) -> List<(Text, Text)> {
-  gates = "a-{letter(app.game.canal.gates.size - 1)}"
+  gates = "a-{letter(app.game.canal.gates.size - 1)} or arrows"
   match app.game.stage() {
     :turn(:you) => [(gates, "try a gate"), ("Enter", "move it"), ("Esc", "let go")]
     :turn(_) | :release => [("Space", "hurry")]

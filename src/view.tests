@@ -30,6 +30,10 @@ fn Sitting.wait(edit self, time: Duration) -> Text {
 }
 
 const escape = "\x1b"
+const up = "\x1b[A"
+const down = "\x1b[B"
+const right = "\x1b[C"
+const left = "\x1b[D"
 
 test "a letter only tries a gate, and shows its effect on all three harvests" {
   var sitting = sit_down(2)
@@ -59,6 +63,24 @@ test "the message says how the gate's junction would divide its water" {
   expect sitting.press("f").contains("Enter closes f. Its junction sends all 8 through g.")
 }
 
+fn selected_after(keys: Str) -> Char? {
+  var sitting = sit_down(2)
+  _ = sitting.press(keys)
+  sitting.state.app.selected.map(gate => letter(gate))
+}
+
+// In valley 2, gate a feeds d and e, and e feeds j, k and l.
+test selected_after {
+  down            => 'a'
+  "a{right}"      => 'b'
+  "a{left}"       => 'p'
+  "p{right}"      => 'a'
+  "e{down}"       => 'j'
+  "j{down}"       => 'j'
+  "l{up}"         => 'e'
+  "l{up}{up}{up}" => 'a'
+}
+
 test "your turn waits for you, and Enter does nothing until you pick a gate" {
   var sitting = sit_down(2)
   _ = sitting.press("\r z")
@@ -76,7 +98,9 @@ test "the computer shows its move, and makes it by itself or when hurried" {
 
 test "you can't pick a computer farmer's gate for it" {
   untouched = sit_down(3).screen()
-  for key in ["a", "b", escape] { expect sit_down(3).press(key) == untouched }
+  for key in ["a", "b", escape, left, right, up, down] {
+    expect sit_down(3).press(key) == untouched
+  }
 }
 
 test "the gate just moved is refused, with the reason" {
