@@ -76,9 +76,15 @@ fn Picture.draw_junction(self, edit frame: Frame, junction: Size) {
   glyph = if @canal.junctions[junction] is :left { "◄" } else { "►" }
   frame.put(arrow.column, arrow.row, glyph, if units > 0 { paint.strong } else { stretch.style })
 
-  if units > 0 and @canal.open_gates(junction).is_empty() {
-    paint.centered(edit frame, arrow.column, arrow.row + 2, "spill {units}", paint.bad)
+  // This ends just short of the nearest channel that there can be on the right.
+  if @spills(junction) {
+    label = "spill {units}"
+    frame.put(arrow.column + 4 - label.size, arrow.row + 2, label, paint.bad)
   }
+}
+
+fn Picture.spills(self, junction: Size) -> Bool {
+  @flow.reaching[junction] > 0 and @canal.open_gates(junction).is_empty()
 }
 
 fn Picture.draw_gate(self, edit frame: Frame, gate: Size) {
@@ -110,6 +116,9 @@ fn Picture.draw_channel(self, edit frame: Frame, gate: Size) {
     stretch = @stretch(units, row)
     frame.put(at.column, row, stretch.channel, stretch.style)
   }
+
+  // The spill's label needs the room.
+  if @spills(@canal.gates[gate].from) { return }
 
   before = @flow_before.through[gate]
   if units != before {

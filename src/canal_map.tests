@@ -44,3 +44,10 @@ test "every valley's gates and arrows are all in sight" (number: u64) {
   expect text.count("◄") == canal.junctions.count(side => side is :left)
   expect text.count("►") == canal.junctions.count(side => side is :right)
 }
+
+test "a spill of two digits doesn't run into a channel's number" {
+  text = drawn(Scene { canal: generate(3).canal.toggled(3), release: 36, selected: 4 })
+  expect text.lines()[7].starts_with("   spill 12┊ ")
+  narrow = drawn(Scene { canal: generate(2).canal.toggled(14), release: 72, selected: 15 })
+  expect narrow.lines()[10].ends_with(" spill 12┊")
+}
