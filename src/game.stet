@@ -1,5 +1,4 @@
 // A season in a valley: whose turn it is, which moves are allowed, and the releases.
-import arrays
 import ./canal { Canal }
 import ./field { Farmer, Field, Harvests, harvest }
 import ./valley { Valley, release_count }
@@ -41,7 +40,8 @@ pub fn turn_order(first_mover: Farmer, round: Size) -> [Farmer; 3] {
   claim every farmer: Farmer { result.has(farmer) }
   claim if round == 0 { result[0] == first_mover }
 
-  arrays.map([0, 1, 2], place => Farmer.all[(Int(first_mover) + round + place) % 3])
+  opener = Int(first_mover) + round
+  [Farmer.all[opener % 3], Farmer.all[(opener + 1) % 3], Farmer.all[(opener + 2) % 3]]
 }
 
 // Whoever opens one round closes the next, and the other two move up.
