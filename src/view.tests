@@ -1,4 +1,6 @@
 // A Session runs the view with no terminal. You move first in valley 2, and Osk does in valley 3.
+import ./field { Farmer }
+import ./game { turn_order }
 
 type Sitting { state: State, session: ui.Session }
 
@@ -29,6 +31,7 @@ fn Sitting.wait(edit self, time: Duration) -> Text {
   @screen()
 }
 
+const digit = ascii_set("0123456789")
 const escape = "\x1b"
 const up = "\x1b[A"
 const down = "\x1b[B"
@@ -193,4 +196,57 @@ test "a screen of any size can be drawn" (columns: u8, rows: u8) {
   var sitting = sit_down(2)
   sitting.session.resize((Int(columns), Int(rows)))
   expect sitting.screen().contains("Outlook") == (columns >= 80 and rows >= 24)
+}
+
+// Returns the water that each plot is shown to have had, including the drain.
+fn water_shown(screen: Str) -> List<Int> {
+  screen.lines()[15].words().filter_map(word => word.cut('/').0.to_int())
+}
+
+// Returns the number at the start of this text, or 0 if there's none, as beside a dry channel.
+fn leading_number(text: Str) -> Int { text[..text.skip(0, digit)].to_int() else 0 }
+
+// Returns the units that the map shows running into a plot. The drain also gets every spill.
+fn units_shown(screen: Str, plot: Size) -> Int {
+  beside_channel = screen.lines()[10].char_list()[8 * plot + 3..].map(char => "{char}")
+  units = if beside_channel[0] == "┃" { leading_number(beside_channel[1..].join("")) } else { 0 }
+  if screen.lines()[11].words().get(plot) != "drain" { return units }
+  units + screen.split_text("spill ").list()[1..].sum(rest => leading_number(rest))
+}
+
+test "in any season, the water and the harvest turn out as the screen said" (
+  valley_number: u64,
+  choices: [u8; 12],
+) {
+  var sitting = sit_down(valley_number)
+  var last_outlook = sitting.state.app.game.outlook()
+  while sitting.state.app.game.stage() is not :harvest {
+    now = copy sitting.state.app.game
+    if sitting.state.app.is_your_turn() {
+      gate = Int(choices[now.round]) % now.canal.gates.size
+      if sitting.press("{letter(gate)}").contains("was just moved") { _ = sitting.press(right) }
+    }
+
+    before = sitting.screen()
+    after = sitting.press("\r")
+    if now.stage() is :release {
+      expect water_shown(after).sum() == now.releases[..now.round + 1].sum()
+      for plot, water in water_shown(after) {
+        expect water == water_shown(before)[plot] + units_shown(before, plot)
+      }
+    } else {
+      last_outlook = sitting.state.app.game.outlook()
+      for place, farmer in turn_order(now.first_mover, now.round) {
+        line = before.lines()[19 + place]
+        expect line.contains(farmer.title)
+        expect line.contains("→ {"{last_outlook.of(farmer)}".pad_start(2)} ")
+      }
+    }
+  }
+
+  for farmer in Farmer.all {
+    expect sitting.screen().lines().any(line => {
+      line.starts_with("   {farmer.title} ") and line.contains(" {last_outlook.of(farmer)} of ")
+    })
+  }
 }
