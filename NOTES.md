@@ -19,3 +19,21 @@ SPEC.md is a brief, so these are decisions that the owner may want to change.
 5. Too much water costs a crop as much as too little.
 6. A computer farmer plays by my rules, and picks its gate by the effect on all three harvests.
 7. What the screen says a gate will do is what it does.
+
+## Other rules
+- Every farmer has one field each of beans, wheat and rice, with the same three wants.
+- A valley has one gated outlet to the drain, which starts closed. Every other gate starts open.
+- Every junction serves at least two farmers. If nobody moved, the harvests would be within four
+  sacks of each other.
+- The releases are known from the start. They vary, and average about a quarter more than the fields
+  want.
+- The valley decides who moves first. Whoever opens one round closes the next.
+- A field has thrived if it yields at least three quarters of a full crop. Below that it's thirsty
+  or soggy, and below half it's parched or flooded. It never yields less than nothing.
+- Farmers with equal sacks share the win.
+- A computer farmer looks one move ahead, at the outlook. Mara scores 5 for each sack of her own and
+  -1 for each rival's. Osk scores 4 for his own, -2 for the stronger rival's and -1 for the weaker's.
+  Of equal gates, they take the earliest letter.
+- The game pauses while the rules are shown, while it asks whether to quit, and in a window that's
+  too small. It asks before quitting only during a season, and not in that small window or at Ctrl-C.
+  Nothing is saved.
