@@ -27,6 +27,16 @@ fn runs_downhill(gate: Gate, junction_count: Size, field_count: Size) -> Bool {
   }
 }
 
+// Whether this is the canal `before` with that one gate moved, and the same arrows and channels.
+pub spec fn Canal.differs_by(self, before: Canal, gate: Int) -> Bool {
+  @junctions == before.junctions
+    and @field_count == before.field_count
+    and @gates.size == before.gates.size
+    and every number, was in before.gates {
+      @gates[number] == Gate { ..was, is_open: was.is_open != (number == gate) }
+    }
+}
+
 pub fn Canal.new(take junctions: List<Side>, take gates: List<Gate>, field_count: Size) -> Canal {
   Canal { junctions, gates, field_count }
 }
@@ -34,17 +44,14 @@ pub fn Canal.new(take junctions: List<Side>, take gates: List<Gate>, field_count
 // Opens a closed gate, or closes an open one.
 pub fn Canal.toggle(edit self, gate: Size) {
   require gate < @gates.size
-  claim @junctions == old @junctions and @field_count == old @field_count
-  claim @gates.size == old @gates.size
-  claim every number, before in old @gates {
-    @gates[number] == Gate { ..before, is_open: before.is_open != (number == gate) }
-  }
+  claim @differs_by(old self, gate)
 
   @gates[gate].is_open = not @gates[gate].is_open
 }
 
 pub fn Canal.toggled(self, gate: Size) -> Canal {
   require gate < @gates.size
+  claim result.differs_by(self, gate)
 
   var changed = self
   changed.toggle(gate)

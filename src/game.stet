@@ -23,6 +23,11 @@ pub type Game {
   claim @fields.size == @canal.field_count and @soaked.size == @fields.size
   claim @canal.gates.size >= 2
 
+  // The fields, the releases and the first mover are fixed for the season.
+  claim every method {
+    @fields == old @fields and @releases == old @releases and @first_mover == old @first_mover
+  }
+
   // Three moves come before each release, and nothing comes after the twelfth.
   claim @round <= 12 and 3 * @round <= @moves.size <= min(3 * @round + 3, 36)
 
@@ -53,6 +58,12 @@ pub proof fn order_rotates(first_mover: Farmer, round: Size) {
 }
 
 pub fn Game.new(take valley: Valley) -> Game {
+  // The season starts in that valley, with nothing moved and every field dry.
+  claim result.canal == (old valley).canal and result.fields == (old valley).fields
+  claim result.releases == (old valley).releases and result.first_mover == (old valley).first_mover
+  claim result.moves.is_empty() and result.round == 0
+  claim every water in result.soaked { water == 0 }
+
   Valley { canal, fields, releases, first_mover } = take valley
   Game { soaked: List.filled(fields.size, 0), canal, fields, releases, first_mover }
 }
@@ -60,6 +71,7 @@ pub fn Game.new(take valley: Valley) -> Game {
 pub fn Game.stage(self) -> Stage {
   claim (result is :harvest) == (@round == 12)
   claim (result is :release) == (@moves.size == 3 * @round + 3)
+  claim if result is :turn(farmer) { farmer == turn_order(@first_mover, @round)[@moves.size % 3] }
 
   if @round == release_count { return :harvest }
   place = @moves.size - @round * moves_per_round
@@ -70,6 +82,12 @@ pub fn Game.stage(self) -> Stage {
 pub fn Game.held_gate(self) -> Size? { @moves.last()?.gate }
 
 pub fn Game.refusal(self, gate: Size) -> Refusal? {
+  // On a turn, every gate is allowed but the one that was just moved.
+  claim (result is none)
+    == (@stage() is :turn(_)
+      and gate < @canal.gates.size
+      and (@moves.is_empty() or @moves[@moves.size - 1].gate != gate))
+
   if @stage() is not :turn(_) { return :nobodys_turn }
   if gate >= @canal.gates.size { return :no_such_gate }
   if @held_gate() == gate { :reverses_last_move } else { none }
@@ -90,11 +108,7 @@ pub fn Game.move_gate(edit self, gate: Size) {
 
   // The move is recorded, and only that gate changes.
   claim if succeeds and before.stage() is :turn(farmer) {
-    @moves == before.moves + [Move { farmer, gate }]
-      and @canal.gates.size == before.canal.gates.size
-      and every number, was in before.canal.gates {
-        @canal.gates[number].is_open == (was.is_open != (number == gate))
-      }
+    @moves == before.moves + [Move { farmer, gate }] and @canal.differs_by(before.canal, gate)
   }
 
   claim @soaked == before.soaked and @drained == before.drained and @round == before.round
