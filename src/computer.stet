@@ -35,6 +35,17 @@ pub proof fn every_harvest_counts(
   claim temper.appeal(farmer, better) > temper.appeal(farmer, worse)
 }
 
+// Mara and Osk score an outlook as NOTES.md says.
+pub proof fn each_has_their_own_score(outlook: Harvests) {
+  spec you = outlook.of(:you)
+  spec mara = outlook.of(:mara)
+  spec osk = outlook.of(:osk)
+  claim temper_of(:you) is none
+  claim temper_of(:mara) is some(temper) and temper.appeal(:mara, outlook) == 5 * mara - you - osk
+  claim temper_of(:osk) is some(temper)
+    and temper.appeal(:osk, outlook) == 4 * osk - 2 * max(you, mara) - min(you, mara)
+}
+
 // Returns the allowed gate with the most appealing outlook, or the first of them in a tie.
 pub fn choose_gate(game: Game, farmer: Farmer, temper: Temper) -> Size {
   require game.stage() == :turn(farmer)
@@ -43,6 +54,14 @@ pub fn choose_gate(game: Game, farmer: Farmer, temper: Temper) -> Size {
     if game.refusal(gate) is none {
       temper.appeal(farmer, game.outlook_after(gate))
         <= temper.appeal(farmer, game.outlook_after(result))
+    }
+  }
+
+  // Of equal gates it takes the earliest, so every allowed gate before it is worse.
+  claim every gate in 0..result {
+    if game.refusal(gate) is none {
+      temper.appeal(farmer, game.outlook_after(gate))
+        < temper.appeal(farmer, game.outlook_after(result))
     }
   }
 

@@ -42,6 +42,14 @@ pub proof fn too_much_is_as_bad_as_too_little(field: Field, under: Size, over: S
 
 // A field thrives if it yields three quarters of a full crop, and is ruined below half.
 pub fn Field.condition(self, water: Size) -> Condition {
+  spec crop = @sacks(water)
+  claim (result is :thrived) == (4 * crop >= 3 * @want)
+  claim (result is :parched | :flooded) == (2 * crop < @want)
+
+  // A field is never called dry when it has had too much, or wet when it has had too little.
+  claim if result is :parched | :thirsty { water < @want }
+  claim if result is :soggy | :flooded { water > @want }
+
   sacks = @sacks(water)
   is_ruined = 2 * sacks < @want
   if 4 * sacks >= 3 * @want { return :thrived }
@@ -68,5 +76,15 @@ pub fn harvest(fields: [Field], water: [Size]) -> Harvests {
 
 // Returns the farmers who have the most sacks. There's more than one in a tie.
 pub fn Harvests.leaders(self) -> List<Farmer> {
+  // A farmer wins just when nobody has more sacks, and is named once.
+  claim every farmer: Farmer {
+    result.has(farmer) == every rival: Farmer { @of(rival) <= @of(farmer) }
+  }
+
+  claim every farmer in result { result.count_of(farmer) == 1 }
+
+  // Somebody always wins.
+  claim not result.is_empty()
+
   Farmer.all.filter(farmer => @sacks.all(sacks => sacks <= @of(farmer)))
 }
