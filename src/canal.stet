@@ -1,5 +1,5 @@
 // The canal's junctions and gates, and where a release of water goes.
-import ./junction { Side, divide }
+import ./junction { Side, divide, share_at }
 
 // Where the channel below a gate leads. Junctions and fields are numbered from 0.
 pub type Outlet = junction(Size) | field(Size) | drain
@@ -63,6 +63,8 @@ pub fn Canal.gates_of(self, junction: Size) -> List<Size> {
   claim every gate in result { gate < @gates.size }
   claim every number, gate in @gates { result.has(number) == (gate.from == junction) }
 
+  claim result == range_list(0, @gates.size).filter(gate => @gates[gate].from == junction)
+
   var found = List<Size>()
   for number, gate in @gates {
     if gate.from == junction { found.push(number) }
@@ -77,7 +79,51 @@ pub fn Canal.open_gates(self, junction: Size) -> List<Size> {
     result.has(number) == (gate.from == junction and gate.is_open)
   }
 
+  // They're listed once each, from left to right.
+  claim result.size == @open_before(junction, @gates.size)
+  claim every place, gate in result { @open_before(junction, gate) == place }
+
   @gates_of(junction).filter(gate => @gates[gate].is_open)
+}
+
+// How many of a junction's open gates have a number below `end`.
+spec fn Canal.open_before(self, junction: Int, end: Int) -> Int {
+  range_list(0, end).count(number => {
+    @gates.get(number) is some(gate) and gate.from == junction and gate.is_open
+  })
+}
+
+// What a gate lets through when this much water reaches its junction.
+spec fn Canal.share_of(self, number: Int, water: Int) -> Int {
+  gate = @gates.get(number) else return 0
+  if not gate.is_open { return 0 }
+  open_gates = @open_before(gate.from, @gates.size)
+  share_at(water, open_gates, @junctions[gate.from], @open_before(gate.from, number))
+}
+
+// The water in all the channels that lead to a place, given what passes each gate.
+spec fn Canal.led_to(self, place: Outlet, through: [Size]) -> Int {
+  range_list(0, @gates.size).sum(number => {
+    if @gates[number].to == place { through.get(number) else 0 } else { 0 }
+  })
+}
+
+// Whether the release enters at the top, and every other junction and every field gets just what
+// its channels bring.
+spec fn Canal.follows_channels(self, flow: Flow, release: Int) -> Bool {
+  flow.reaching.size == @junctions.size
+    and flow.reaching[0] == release
+    and (every junction in 1..@junctions.size {
+      flow.reaching[junction] == @led_to(:junction(junction), flow.through)
+    })
+    and every field, water in flow.soaking { water == @led_to(:field(field), flow.through) }
+}
+
+// The water that reaches the junctions before `end` that have no open gate.
+spec fn Canal.spilled(self, reaching: [Size], end: Int) -> Int {
+  range_list(0, end).sum(junction => {
+    if @open_before(junction, @gates.size) == 0 { reaching.get(junction) else 0 } else { 0 }
+  })
 }
 
 // Follows a release downhill. A junction with no open gate spills its water to the drain.
@@ -89,6 +135,25 @@ pub fn Canal.flow(self, release: Size) -> Flow {
   claim result.through.size == @gates.size
   claim every number, gate in @gates { gate.is_open or result.through[number] == 0 }
 
+  // Each gate passes its share of the water at its junction, to the place that its channel leads.
+  claim @follows_channels(result, release)
+  claim every number, gate in @gates {
+    result.through[number] == @share_of(number, result.reaching[gate.from])
+  }
+
+  // The drain gets only what's led to it, and what a junction with no open gate spills.
+  claim result.drained
+    == @led_to(:drain, result.through) + @spilled(result.reaching, @junctions.size)
+
+  // Nobody is cheated: an open gate is never two units short of another at the same junction.
+  claim every number, gate in @gates {
+    every other, neighbor in @gates {
+      if gate.is_open and neighbor.from == gate.from {
+        result.through[number] >= result.through[other] - 1
+      }
+    }
+  }
+
   var flow = Flow {
     reaching: List.filled(@junctions.size, 0),
     through: List.filled(@gates.size, 0),
@@ -99,6 +164,8 @@ pub fn Canal.flow(self, release: Size) -> Flow {
 
   for junction, odd_side in @junctions {
     invariant flow.reaching[junction..].sum() + flow.soaking.sum() + flow.drained == release
+    invariant @follows_channels(flow, release) and @is_shared_up_to(flow, junction, 0)
+    invariant flow.drained == @led_to(:drain, flow.through) + @spilled(flow.reaching, junction)
 
     water = flow.reaching[junction]
     open = @open_gates(junction)
@@ -111,8 +178,12 @@ pub fn Canal.flow(self, release: Size) -> Flow {
     for place, share in shares {
       invariant flow.reaching[junction + 1..].sum() + flow.soaking.sum() + flow.drained
         == release - water + shares[..place].sum()
+      invariant flow.reaching[junction] == water
+      invariant @follows_channels(flow, release) and @is_shared_up_to(flow, junction, place)
+      invariant flow.drained == @led_to(:drain, flow.through) + @spilled(flow.reaching, junction)
 
       gate = open[place]
+      proof filling_a_channel(self, flow.through, gate, share)
       flow.through[gate] = share
       match @gates[gate].to {
         :junction(next) => flow.reaching[next] += share
@@ -123,6 +194,27 @@ pub fn Canal.flow(self, release: Size) -> Flow {
   }
 
   flow
+}
+
+// Whether the gates of the junctions before this one have their shares, as do this one's open gates
+// before `place`, while the rest are still dry.
+spec fn Canal.is_shared_up_to(self, flow: Flow, junction: Int, place: Int) -> Bool {
+  flow.through.size == @gates.size
+    and flow.reaching.size == @junctions.size
+    and every number, gate in @gates {
+      is_done =
+        gate.from < junction or (gate.from == junction and @open_before(junction, number) < place)
+      flow.through[number] == if is_done { @share_of(number, flow.reaching[gate.from]) } else { 0 }
+    }
+}
+
+// Water that's let into a dry channel counts toward the place that it leads, and no other.
+proof fn filling_a_channel(canal: Canal, through: [Size], gate: Size, units: Size) {
+  require through.size == canal.gates.size, gate < through.size, through[gate] == 0
+  claim every place: Outlet {
+    canal.led_to(place, through.with_item_at(gate, units))
+      == canal.led_to(place, through) + if canal.gates[gate].to == place { units } else { 0 }
+  }
 }
 
 // Returns the water that each field would get from all of these releases, if no gate moved.

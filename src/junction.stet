@@ -3,11 +3,20 @@
 // The side of a junction that gets the odd units. The map shows it as an arrow.
 pub type Side = left | right
 
+// The share of the open gate that has `place` open gates to its left. It gets an odd unit unless
+// the gates nearer the arrow have taken them all.
+pub spec fn share_at(water: Int, open_gates: Int, odd_side: Side, place: Int) -> Int {
+  if open_gates < 1 { return 0 }
+  nearer = if odd_side is :left { place } else { open_gates - 1 - place }
+  water / open_gates + if nearer < water % open_gates { 1 } else { 0 }
+}
+
 // Returns the share of each open gate, from left to right. The units that don't divide evenly go
 // one each to the gates nearest `odd_side`.
 pub fn divide(water: Size, open_gates: Size, odd_side: Side) -> List<Size> {
   require open_gates >= 1
   claim result.size == open_gates and result.sum() == water
+  claim every place, share in result { share == share_at(water, open_gates, odd_side, place) }
 
   // No gate gets two units more than another, or less than one that's further from the arrow.
   claim every left in 0..open_gates {
