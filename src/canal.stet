@@ -126,6 +126,33 @@ spec fn Canal.spilled(self, reaching: [Size], end: Int) -> Int {
   })
 }
 
+// The water that a release brings to a junction, found by tracing its channels back up the hill.
+// It counts the channels of the gates before `end`.
+spec fn Canal.traced_to(self, junction: Int, release: Int, end: Int) -> Int {
+  decreases (junction, end)
+
+  if junction <= 0 { return release }
+  gate = @gates.get(end - 1) else return 0
+  earlier = @traced_to(junction, release, end - 1)
+  if gate.to is :junction(next) and next == junction {
+    earlier + @share_of(end - 1, @traced_to(gate.from, release, @gates.size))
+  } else {
+    earlier
+  }
+}
+
+// The water that a release brings to a field. Unlike a Flow, this can be added up over a season.
+pub spec fn Canal.brings(self, field: Int, release: Int) -> Int {
+  range_list(0, @gates.size).sum(number => {
+    gate = @gates[number]
+    if gate.to is :field(fed) and fed == field {
+      @share_of(number, @traced_to(gate.from, release, @gates.size))
+    } else {
+      0
+    }
+  })
+}
+
 // Follows a release downhill. A junction with no open gate spills its water to the drain.
 pub fn Canal.flow(self, release: Size) -> Flow {
   // Every unit ends in a field or the drain.
@@ -140,6 +167,8 @@ pub fn Canal.flow(self, release: Size) -> Flow {
   claim every number, gate in @gates {
     result.through[number] == @share_of(number, result.reaching[gate.from])
   }
+
+  claim every field, water in result.soaking { water == @brings(field, release) }
 
   // The drain gets only what's led to it, and what a junction with no open gate spills.
   claim result.drained
@@ -193,7 +222,44 @@ pub fn Canal.flow(self, release: Size) -> Flow {
     }
   }
 
+  prove every junction in 0..@junctions.size {
+    flow.reaching[junction] == @traced_to(junction, release, @gates.size)
+  } by {
+    tracing_finds_the_flow(self, flow, release, junction, @gates.size)
+  }
+
   flow
+}
+
+// Tracing the channels uphill finds the same water that ran down them.
+proof fn tracing_finds_the_flow(
+  canal: Canal,
+  flow: Flow,
+  release: Size,
+  junction: Size,
+  end: Size,
+) {
+  require junction < canal.junctions.size, end <= canal.gates.size
+  require canal.follows_channels(flow, release)
+  require canal.is_shared_up_to(flow, canal.junctions.size, 0)
+  decreases (junction, end)
+  claim if junction > 0 {
+    canal.traced_to(junction, release, end) == range_list(0, end).sum(number => {
+      if canal.gates[number].to == :junction(junction) { flow.through[number] } else { 0 }
+    })
+  }
+
+  claim if end == canal.gates.size {
+    canal.traced_to(junction, release, end) == flow.reaching[junction]
+  }
+
+  if junction > 0 and end > 0 {
+    tracing_finds_the_flow(canal, flow, release, junction, end - 1)
+    gate = canal.gates[end - 1]
+    if gate.to == :junction(junction) {
+      tracing_finds_the_flow(canal, flow, release, gate.from, canal.gates.size)
+    }
+  }
 }
 
 // Whether the gates of the junctions before this one have their shares, as do this one's open gates
@@ -219,6 +285,9 @@ proof fn filling_a_channel(canal: Canal, through: [Size], gate: Size, units: Siz
 
 // Returns the water that each field would get from all of these releases, if no gate moved.
 pub fn Canal.soaking_from(self, releases: [Size]) -> List<Size> {
+  claim result.size == @field_count
+  claim every field, water in result { water == releases.sum(release => @brings(field, release)) }
+
   var totals: List<Size> = List.filled(@field_count, 0)
   for release in releases {
     for field, units in @flow(release).soaking { totals[field] += units }

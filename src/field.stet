@@ -22,10 +22,13 @@ pub data Harvests { sacks: [Size; 3] }
 
 pub fn Harvests.of(self, farmer: Farmer) -> Size { @sacks[Int(farmer)] }
 
+// A field loses a sack for each unit that it's short of its want or over it, down to nothing.
+pub spec fn Field.yield_from(self, water: Int) -> Int { max(@want - (water - @want).abs(), 0) }
+
 // Each unit of water grows a sack until the field has what it wants, and each one after that rots
 // a sack.
 pub fn Field.sacks(self, water: Size) -> Size {
-  claim result == max(@want - (water - @want).abs(), 0)
+  claim result == @yield_from(water)
 
   // Only the exact amount gives a full crop, and twice that is as bad as none.
   claim result <= @want

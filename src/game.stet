@@ -143,21 +143,51 @@ fn soak(edit soaked: List<Size>, water: [Size]) {
   for number, units in water { soaked[number] += units }
 }
 
+// The water that a field has had, and what `canal` would bring it from the remaining releases.
+pub spec fn Game.final_water(self, canal: Canal, field: Int) -> Int {
+  (@soaked.get(field) else 0) + @releases[@round..].sum(release => canal.brings(field, release))
+}
+
+// The sacks that a farmer would end with, if the remaining releases ran through `canal`.
+pub spec fn Game.final_sacks(self, canal: Canal, farmer: Farmer) -> Int {
+  range_list(0, @fields.size).sum(number => {
+    field = @fields[number]
+    if field.owner == farmer { field.yield_from(@final_water(canal, number)) } else { 0 }
+  })
+}
+
 // Returns what the fields would yield if they were harvested now.
-pub fn Game.harvests(self) -> Harvests { harvest(@fields, @soaked) }
+pub fn Game.harvests(self) -> Harvests {
+  // Once the last release has run, that's what the outlook was.
+  claim if @stage() is :harvest {
+    every farmer: Farmer { result.of(farmer) == @final_sacks(@canal, farmer) }
+  }
+
+  harvest(@fields, @soaked)
+}
 
 // Returns the harvest that the season would end in if no gate moved again.
-pub fn Game.outlook(self) -> Harvests { harvest(@fields, @season_totals(@canal)) }
+pub fn Game.outlook(self) -> Harvests {
+  claim every farmer: Farmer { result.of(farmer) == @final_sacks(@canal, farmer) }
+
+  harvest(@fields, @season_totals(@canal))
+}
 
 // Returns what the outlook would be once this gate had moved.
 pub fn Game.outlook_after(self, gate: Size) -> Harvests {
   require gate < @canal.gates.size
+  claim every farmer: Farmer {
+    result.of(farmer) == @final_sacks(@canal.toggled(gate), farmer)
+  }
 
   harvest(@fields, @season_totals(@canal.toggled(gate)))
 }
 
 // Returns the water that each field would end with, if the remaining releases ran through `canal`.
 pub fn Game.season_totals(self, canal: Canal) -> List<Size> {
+  claim result.size == @fields.size
+  claim every field, water in result { water == @final_water(canal, field) }
+
   var water = canal.soaking_from(@releases[@round..])
   soak(edit water, @soaked)
   water
