@@ -113,6 +113,13 @@ pub fn Game.move_gate(edit self, gate: Size) {
 
   claim @soaked == before.soaked and @drained == before.drained and @round == before.round
 
+  // The move does to the outlook just what its preview said.
+  claim if succeeds {
+    every farmer: Farmer {
+      @final_sacks(@canal, farmer) == before.final_sacks(before.canal.toggled(gate), farmer)
+    }
+  }
+
   if @refusal(gate) is some(reason) { fail reason }
   :turn(farmer) = @stage() else panic("a move is refused outside a turn")
   @canal.toggle(gate)
@@ -127,6 +134,15 @@ pub fn Game.release(edit self) {
   // Each field gets just the water that the gates lead to it.
   claim every number, water in @canal.flow(@releases[old @round]).soaking {
     @soaked[number] == (old @soaked)[number] + water
+  }
+
+  // The water runs as the outlook expected, so only a move can change that.
+  claim every field in 0..@fields.size {
+    @final_water(@canal, field) == (old self).final_water(@canal, field)
+  }
+
+  claim every farmer: Farmer {
+    @final_sacks(@canal, farmer) == (old self).final_sacks(@canal, farmer)
   }
 
   flow = @canal.flow(@releases[@round])
