@@ -2,7 +2,7 @@
 // the screen.
 import ./computer { choose_gate, temper_of }
 import ./field { Farmer, Harvests }
-import ./game { Game }
+import ./game { Game, Move }
 import ./generator { generate }
 
 // A release is shown in this many steps before it soaks in.
@@ -13,6 +13,13 @@ pub type Direction = left | right | up | down
 // A move that has been made, with the outlook on either side of it.
 pub data Report { gate: Size, opened: Bool, before: Harvests, after: Harvests }
 
+spec fn Report.describes(self, gate: Size, before: Game, after: Game) -> Bool {
+  @gate == gate and after.canal.gates.get(gate)?.is_open == @opened and every farmer: Farmer {
+    @before.of(farmer) == before.final_sacks(before.canal, farmer)
+      and @after.of(farmer) == after.final_sacks(after.canal, farmer)
+  }
+}
+
 // `selected` is the gate that the farmer whose turn it is has a hand on. A computer farmer selects
 // one as its turn begins, so that the player can see it weighed before it moves.
 pub type App {
@@ -22,14 +29,19 @@ pub type App {
   pub readonly release_step: Size = 0,
   pub readonly last_moves: Map<Farmer, Report> = Map(),
 }
+  // On its turn, a computer farmer's hand is on the gate that its own temper chose, whatever the
+  // player does.
+  claim if @game.stage() is :turn(farmer) and temper_of(farmer) is some(temper) {
+    @selected is some(gate)
+      and if choose_gate(@game, farmer, temper) returns chosen { gate == chosen }
+  }
 
 // Any number makes a valley, but these are short enough to remember.
 pub fn random_valley() -> u64 { u64(1 + Random.below(99_999)) }
 
 pub fn App.new(valley_number: u64) -> App {
-  var app = App { valley_number, game: Game.new(generate(valley_number)) }
-  app.begin_stage()
-  app
+  game = Game.new(generate(valley_number))
+  App { valley_number, selected: computers_choice(game), game }
 }
 
 pub fn App.is_your_turn(self) -> Bool { @game.stage() == :turn(:you) }
@@ -68,19 +80,31 @@ pub fn App.let_go(edit self) {
 
 // Makes the pending move, or lets the water run if the round is complete.
 pub fn App.proceed(edit self) {
+  spec before = old self
+
+  // The gate that moves is the one that was selected, and its report is true.
+  claim if before.game.stage() is :turn(farmer)
+      and before.selected is some(gate)
+      and before.game.refusal(gate) is none {
+    @game.moves == before.game.moves + [Move { farmer, gate }]
+      and @last_moves.get(farmer) is some(report)
+      and report.describes(gate, before.game, @game)
+  }
+
   match @game.stage() {
     :turn(farmer) => {
       gate = @pending_move() else return
-      before = @game.outlook()
+      outlook = @game.outlook()
       @game.move_gate(gate) catch _ { panic("a pending move is never refused") }
       opened = @game.canal.gates[gate].is_open
-      @last_moves[farmer] = Report { gate, opened, before, after: @game.outlook() }
+      @last_moves[farmer] = Report { gate, opened, before: outlook, after: @game.outlook() }
     }
     :release => @game.release()
     :harvest => return
   }
 
-  @begin_stage()
+  @release_step = 0
+  @selected = computers_choice(@game)
 }
 
 pub fn App.advance_water(edit self) {
@@ -90,10 +114,8 @@ pub fn App.advance_water(edit self) {
   if @release_step == release_steps { @proceed() }
 }
 
-fn App.begin_stage(edit self) {
-  @release_step = 0
-  @selected = none
-  if @game.stage() is :turn(farmer) and temper_of(farmer) is some(temper) {
-    @selected = choose_gate(@game, farmer, temper)
-  }
+// Returns none unless it's a computer farmer's turn.
+fn computers_choice(game: Game) -> Size? {
+  :turn(farmer) = game.stage() else return none
+  choose_gate(game, farmer, try temper_of(farmer))
 }
