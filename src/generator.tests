@@ -32,3 +32,54 @@ test "the farmers start level, with more water coming than they want" (number: u
   expect sacks[2] - sacks[0] <= 4
   expect valley.releases.sum() > 3 * wants[0].sum()
 }
+
+// Returns the owners of the fields that a junction can water, by following its channels down.
+fn served_by(valley: Valley, junction: Size) -> List<Farmer> {
+  var farmers = List<Farmer>()
+  for gate in valley.canal.gates {
+    if gate.from != junction { continue }
+    match gate.to {
+      :junction(next) => farmers += served_by(valley, next)
+      :field(field) => farmers.push(valley.fields[field].owner)
+      :drain => {}
+    }
+  }
+
+  farmers
+}
+
+fn shares_every_junction(valley: Valley) -> Bool {
+  every junction in 0..valley.canal.junctions.size { Set.of(served_by(valley, junction)).size >= 2 }
+}
+
+test "every junction serves at least two farmers" (number: u64) {
+  expect shares_every_junction(generate(number))
+}
+
+test "the drain doesn't count as a second farmer" {
+  fields = [Field { owner: :you, crop: :rice, want: 30 }]
+  expect owners([Outlet.drain, :field(0)], fields).size == 1
+}
+
+test "each farmer has one field of each crop, and a crop's fields want the same" (number: u64) {
+  fields = generate(number).fields
+  for crop in Crop.all {
+    planted = fields.filter(field => field.crop == crop)
+    expect Farmer.all.all(farmer => planted.count(field => field.owner == farmer) == 1)
+    expect planted.all(field => field.want == planted[0].want)
+  }
+}
+
+test "releases vary and average about a quarter more than is wanted, and anyone may move first" {
+  valleys = List.filled_by(60, number => generate(u64(number)))
+  expect valleys.all(valley => valley.releases.min() != valley.releases.max())
+
+  // Each valley's mean release is rounded down, which costs about three in a hundred.
+  released = valleys.sum(valley => valley.releases.sum())
+  wanted = valleys.sum(valley => valley.fields.sum(field => field.want))
+  expect 120 <= 100 * released / wanted <= 125
+
+  for farmer in Farmer.all {
+    expect valleys.count(valley => valley.first_mover == farmer) >= 10
+  }
+}
