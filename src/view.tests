@@ -1,6 +1,7 @@
 // A Session runs the view with no terminal. You move first in valley 2, and Osk does in valley 3.
 import ./field { Farmer }
-import ./game { turn_order }
+import ./game { Game, turn_order }
+import ./screens { GateShown, Screen }
 
 type Sitting { state: State, session: ui.Session }
 
@@ -214,6 +215,31 @@ fn units_shown(screen: Str, plot: Size) -> Int {
   units + screen.split_text("spill ").list()[1..].sum(rest => leading_number(rest))
 }
 
+// Checks that the map shows the canal of `next`, and marks how its water differs from `now`.
+fn check_map(screen: Screen, now: Game, next: Game) {
+  canal = next.canal
+  flow = canal.flow(now.releases[now.round])
+  flow_before = now.canal.flow(now.releases[now.round])
+  for number, gate in canal.gates {
+    water = flow.reaching[gate.from]
+    spills = water > 0 and not canal.gates.any(other => other.from == gate.from and other.is_open)
+    arrow: Char = if canal.junctions[gate.from] is :left { '◄' } else { '►' }
+    expect screen.junction_above(number) == (arrow, if spills { "spill {water}" } else { "" })
+
+    units = flow.through[number]
+    label = match (units - flow_before.through[number]).sign() {
+      _ if spills => ""
+      1 => "{units}↑"
+      -1 => "{units}↓"
+      else => if units > 0 { "{units}" } else { "" }
+    }
+
+    is_held = now.held_gate() == number
+    expect screen.gate(number)
+      == GateShown { is_open: gate.is_open, is_held, is_wet: units > 0, label }
+  }
+}
+
 test "in any season, the water and the harvest turn out as the screen said" (
   valley_number: u64,
   choices: [u8; 12],
@@ -229,6 +255,8 @@ test "in any season, the water and the harvest turn out as the screen said" (
 
     before = sitting.screen()
     after = sitting.press("\r")
+    next = sitting.state.app.game
+    check_map(Screen(before), now, next)
     if now.stage() is :release {
       expect water_shown(after).sum() == now.releases[..now.round + 1].sum()
       for plot, water in water_shown(after) {

@@ -1,0 +1,60 @@
+// Reads the board's text as a player would, by finding a gate's letter and looking down from it.
+// It shares nothing with the code that lays the board out.
+
+pub type Screen { rows: List<List<Char>> }
+
+pub fn Screen.new(text: Str) -> Screen {
+  Screen { rows: text.lines().map(line => line.char_list()) }
+}
+
+// A cell that's past the end of its line is blank.
+fn Screen.cell(self, column: Int, row: Int) -> Char { @rows[row].get(column) else ' ' }
+
+fn Screen.cells(self, column: Int, row: Int, width: Size) -> Text {
+  List.filled_by(width, offset => "{@cell(column + offset, row)}").join("")
+}
+
+// Returns the column and the row of a gate's letter.
+fn Screen.find_gate(self, gate: Size) -> (Int, Int) {
+  letter = "abcdefghijklmnop"[gate..gate + 1]
+  for row in [3, 6, 9] {
+    for column in 1..80 {
+      sign = @cells(column - 1, row, 3)
+      if sign == "({letter})" or sign == "█{letter}█" { return (column, row) }
+    }
+  }
+
+  panic("gate {letter} isn't on the map")
+}
+
+// What the map says of a gate. `label` is the number at the foot of its channel, with any trend.
+pub data GateShown { is_open: Bool, is_held: Bool, is_wet: Bool, label: Text }
+
+pub fn Screen.gate(self, gate: Size) -> GateShown {
+  (column, row) = @find_gate(gate)
+  var foot = row, label = ""
+  while @cell(column, foot + 1) is '┃' | '║' | '┊' { foot += 1 }
+  for next in column + 1..80 {
+    mark = @cell(next, foot)
+    if mark is not '0'..='9' | '↑' | '↓' { break }
+    label.push_char(mark)
+  }
+
+  GateShown {
+    is_open: @cell(column - 1, row) == '(',
+    is_held: @cell(column + 2, row) == '×',
+    is_wet: @cell(column, foot) is '┃' | '║',
+    label,
+  }
+}
+
+// Returns the arrow on the junction above a gate, and any label two rows below that arrow.
+pub fn Screen.junction_above(self, gate: Size) -> (Char, Text) {
+  (column, row) = @find_gate(gate)
+  var arrow = column
+  while @cell(arrow, row - 1) is not '┏' | '╔' | '┌' { arrow -= 1 }
+  while @cell(arrow, row - 1) is not '◄' | '►' { arrow += 1 }
+  below = @cells(arrow - 4, row + 1, 8)
+  spill = if below.cut_text("spill").1 is some(units) { "spill{units}" } else { "" }
+  (@cell(arrow, row - 1), spill)
+}
