@@ -58,3 +58,23 @@ pub fn Screen.junction_above(self, gate: Size) -> (Char, Text) {
   spill = if below.cut_text("spill").1 is some(units) { "spill{units}" } else { "" }
   (@cell(arrow, row - 1), spill)
 }
+
+// Returns the text of some cells, with single spaces between its words.
+fn Screen.words(self, column: Int, row: Int, width: Size) -> Text {
+  @cells(column, row, width).words().list().join(" ")
+}
+
+// Returns what's written on the plot below a gate, such as "Osk wheat 6/21 → 26".
+pub fn Screen.plot_below(self, gate: Size) -> Text {
+  (column, _) = @find_gate(gate)
+  lines = [11, 14, 15, 16].map(row => @words(column - 3, row, 7))
+  lines.filter(line => not line.is_empty()).join(" ")
+}
+
+// Returns a farmer's row of the table, up to the last move, such as "» You 15 28 → 31 +3".
+pub fn Screen.standing(self, place: Size) -> Text { @words(0, 19 + place, 34) }
+
+// Returns the rest of that row, such as "closed k You -5 Mara 0 Osk -20".
+pub fn Screen.last_move(self, place: Size) -> Text { @words(34, 19 + place, 46) }
+
+pub fn Screen.message(self) -> Text { @words(0, 22, 80) }

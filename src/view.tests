@@ -240,12 +240,100 @@ fn check_map(screen: Screen, now: Game, next: Game) {
   }
 }
 
+// Returns the water that each field would end with, by running the remaining releases one by one.
+fn water_at_harvest(game: Game) -> List<Size> {
+  var water = game.soaked
+  for release in game.releases[game.round..] {
+    for field, units in game.canal.flow(release).soaking { water[field] += units }
+  }
+
+  water
+}
+
+// Checks that each gate has the right plot below it, heading where it does in `next`.
+fn check_plots(screen: Screen, now: Game, next: Game) {
+  heading = water_at_harvest(next)
+  for number, gate in now.canal.gates {
+    match gate.to {
+      :junction(_) => {}
+      :drain => expect screen.plot_below(number) == "drain {now.drained}"
+      :field(index) => {
+        field = now.fields[index]
+        so_far = "{field.owner.title} {field.crop.name} {now.soaked[index]}/{field.want}"
+        expect screen.plot_below(number) == "{so_far} → {heading[index]}"
+      }
+    }
+  }
+}
+
+fn effect(now: Game, next: Game, farmer: Farmer) -> Text {
+  change = next.outlook().of(farmer) - now.outlook().of(farmer)
+  if change > 0 { "+{change}" } else { "{change}" }
+}
+
+// Checks each farmer's sacks, their outlook before and after any move, and their own last move.
+fn check_table(screen: Screen, now: Game, next: Game, last_moves: Map<Farmer, Text>) {
+  for place, farmer in turn_order(now.first_mover, now.round) {
+    var standing = "{farmer.title} {now.harvests().of(farmer)} {now.outlook().of(farmer)}"
+    if now.stage() is :turn(mover) {
+      standing += " → {next.outlook().of(farmer)} {effect(now, next, farmer)}"
+      if mover == farmer { standing = "» {standing}" }
+    }
+
+    expect screen.standing(place) == standing
+    expect screen.last_move(place) == (last_moves.get(farmer) else "")
+  }
+}
+
+// Checks that the message names the move that's then made, and the shares that it then gives.
+fn check_message(screen: Screen, now: Game, next: Game) {
+  flow = next.canal.flow(now.releases[now.round])
+  :turn(farmer) = now.stage() else {
+    drained = next.drained - now.drained
+    soaked = next.soaked.sum() - now.soaked.sum()
+    expect screen.message()
+      == "{soaked + drained} units run down: {soaked} to the fields and {drained} to the drain."
+    return
+  }
+
+  moved = next.moves[now.moves.size].gate
+  gates = next.canal.gates
+  from = gates[moved].from
+  open = List
+    .filled_by(gates.size, gate => gate)
+    .filter(gate => gates[gate].from == from and gates[gate].is_open)
+  shares = open.map(gate => flow.through[gate])
+  water = flow.reaching[from]
+  split = "splits {water} as {shares.map(share => "{share}").join(" + ")}"
+  division = match shares {
+    _ if water == 0 => "is dry for now"
+    [] => "spills {water} to the drain"
+    [share] => "sends all {share} through {letter(open[0])}"
+    [first, .., last] if first > last => "{split}, odd units to the left"
+    [first, .., last] if first < last => "{split}, odd units to the right"
+    else => split
+  }
+
+  subject = if farmer is :you { "Enter" } else { farmer.title }
+  verb = if gates[moved].is_open { "opens" } else { "closes" }
+  expect screen.message() == "{subject} {verb} {letter(moved)}. Its junction {division}."
+}
+
+// What the table should say of the move that led from `now` to `next`.
+fn move_report(now: Game, next: Game) -> Text {
+  gate = next.moves[now.moves.size].gate
+  verb = if next.canal.gates[gate].is_open { "opened" } else { "closed" }
+  effects = Farmer.all.map(farmer => "{farmer.title} {effect(now, next, farmer)}")
+  "{verb} {letter(gate)} {effects.join(" ")}"
+}
+
 test "in any season, the water and the harvest turn out as the screen said" (
   valley_number: u64,
   choices: [u8; 12],
 ) {
   var sitting = sit_down(valley_number)
   var last_outlook = sitting.state.app.game.outlook()
+  var last_moves = Map<Farmer, Text>()
   while sitting.state.app.game.stage() is not :harvest {
     now = copy sitting.state.app.game
     if sitting.state.app.is_your_turn() {
@@ -256,7 +344,13 @@ test "in any season, the water and the harvest turn out as the screen said" (
     before = sitting.screen()
     after = sitting.press("\r")
     next = sitting.state.app.game
-    check_map(Screen(before), now, next)
+    screen = Screen(before)
+    check_map(screen, now, next)
+    check_plots(screen, now, next)
+    check_table(screen, now, next, last_moves)
+    check_message(screen, now, next)
+    if now.stage() is :turn(farmer) { last_moves[farmer] = move_report(now, next) }
+
     if now.stage() is :release {
       expect water_shown(after).sum() == now.releases[..now.round + 1].sum()
       for plot, water in water_shown(after) {
