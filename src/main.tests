@@ -36,3 +36,17 @@ test "it says so if there's no terminal" {
   Terminal.attached = false
   expect main() == 1 and Log.lines.any(line => line.contains("can't use the terminal"))
 }
+
+test "the valley that's asked for is the one that's played" {
+  run_as_written()
+  Env.arguments = ["41"]
+  Stdin.after(1s, "\r")
+  Stdin.after(1500ms, "\x03")
+  _ = main()
+  expect Stdout.out.contains("Valley 41\x1b")  // The cursor skips the blanks that follow.
+}
+
+test "a valley that isn't a number is refused" {
+  Env.arguments = [each("north", "-1")]
+  expect main() == 2 and not Stdout.out.contains("Sluice")
+}

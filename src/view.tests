@@ -184,6 +184,45 @@ test "q asks first only while a season is under way" {
   expect finished.session.has_quit()
 }
 
+test "q on the page of rules asks too, if a season is under way" {
+  var fresh = sit_down(2)
+  _ = fresh.press("?q")
+  expect fresh.session.has_quit()
+
+  var sitting = sit_down(2)
+  expect sitting.press("b\r?q").contains("Give up this season?") and not sitting.session.has_quit()
+}
+
+test "q quits at once in a window that's too small, and no other key does anything" {
+  var sitting = sit_down(2)
+  _ = sitting.press("b\r")
+  sitting.session.resize((79, 24))
+  _ = sitting.press("\r ")
+  expect sitting.state.app.game.moves.size == 1 and not sitting.session.has_quit()
+  _ = sitting.press("q")
+  expect sitting.session.has_quit()
+}
+
+test "a release that's paused or hurried still runs just once" {
+  var hurried = sit_down(2), paused = sit_down(2)
+  _ = hurried.press("h\r  ")
+  _ = hurried.wait(500ms)
+  _ = hurried.press(" ")
+  expect hurried.state.app.game.round == 1
+
+  _ = paused.press("h\r  ")
+  _ = paused.wait(500ms)
+  _ = paused.press(each("?", "q"))
+  _ = paused.wait(3s)
+  expect paused.state.app.game.round == 0
+  _ = paused.press(escape)
+  expect paused.wait(1500ms) == hurried.screen()
+}
+
+test "each letter selects its own gate" {
+  for key in "abcdefghijklmnop".chars { expect selected_after("{key}") == key }
+}
+
 test "the game pauses in a window that's too small, and is centered in a large one" {
   var sitting = sit_down(3)
   sitting.session.resize(each((79, 24), (80, 23)))
@@ -327,6 +366,28 @@ fn move_report(now: Game, next: Game) -> Text {
   "{verb} {letter(gate)} {effects.join(" ")}"
 }
 
+// Checks that the harvest page names just the winners, and gives each farmer their own crops.
+fn check_results(page: Str, game: Game) {
+  lines = page.lines().map(line => line.words().list().join(" "))
+  harvests = game.harvests()
+  most = harvests.sacks.max() else 0
+  expect lines[0].contains("with {most} sack")
+  for farmer in Farmer.all {
+    is_named = lines[0].contains(farmer.title) or lines[0].contains("All three")
+    expect is_named == (harvests.of(farmer) == most)
+
+    var crops = List<Text>()
+    for number, field in game.fields {
+      if field.owner != farmer { continue }
+      water = game.soaked[number]
+      crops.push("{field.crop.name} {field.condition(water).name} ({field.sacks(water)})")
+    }
+
+    row = lines.find_where(line => line.starts_with("{farmer.title} ")) else panic("no row")
+    expect lines[row + 1] == crops.join(" ")
+  }
+}
+
 test "in any season, the water and the harvest turn out as the screen said" (
   valley_number: u64,
   choices: [u8; 12],
@@ -366,6 +427,7 @@ test "in any season, the water and the harvest turn out as the screen said" (
     }
   }
 
+  check_results(sitting.screen(), sitting.state.app.game)
   for farmer in Farmer.all {
     expect sitting.screen().lines().any(line => {
       line.starts_with("   {farmer.title} ") and line.contains(" {last_outlook.of(farmer)} of ")
