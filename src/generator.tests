@@ -33,6 +33,11 @@ test "the farmers start level, with more water coming than they want" (number: u
   expect valley.releases.sum() > 3 * wants[0].sum()
 }
 
+test "a run of low releases doesn't leave a valley with no water to spare" {
+  valley = generate(each(4_910_241, 6_377_288))
+  expect valley.releases.sum() > valley.fields.sum(field => field.want)
+}
+
 // Returns the owners of the fields that a junction can water, by following its channels down.
 fn served_by(valley: Valley, junction: Size) -> List<Farmer> {
   var farmers = List<Farmer>()
