@@ -24,6 +24,10 @@ data Span { first: Size, end: Size, level: Size }
 
 // The same number always gives the same valley.
 pub fn generate(number: u64) -> Valley {
+  // However the releases fall, there's water to spare, and they aren't all alike.
+  claim result.releases.sum() > result.fields.sum(field => field.want)
+  claim result.releases.any(release => release != result.releases[0])
+
   var rng = random.new(number)
   loop {
     if draw_valley(edit rng) is some(valley) and has_even_start(valley) { return valley }
