@@ -25,8 +25,8 @@ SPEC.md is a brief, so these are decisions that the owner may want to change.
 - A valley has one gated outlet to the drain, which starts closed. Every other gate starts open.
 - Every junction serves at least two farmers. If nobody moved, the harvests would be within four
   sacks of each other.
-- The releases are known from the start. They vary, and average about a quarter more than the fields
-  want.
+- The releases are known from the start. They vary, and always add up to more than the fields want.
+  Over all valleys, the surplus averages about a quarter.
 - The valley decides who moves first. Whoever opens one round closes the next.
 - A field has thrived if it yields at least three quarters of a full crop. Below that it's thirsty
   or soggy, and below half it's parched or flooded. It never yields less than nothing.

@@ -30,7 +30,10 @@ pub fn generate(number: u64) -> Valley {
 
   var rng = random.new(number)
   loop {
-    if draw_valley(edit rng) is some(valley) and has_even_start(valley) { return valley }
+    valley = draw_valley(edit rng) else continue
+    if has_water_to_spare(valley) and releases_vary(valley) and has_even_start(valley) {
+      return valley
+    }
   }
 }
 
@@ -99,6 +102,14 @@ fn draw_branches(edit rng: Rng, span: Span) -> List<Span> {
 
     if first == span.end { return branches }
   }
+}
+
+fn has_water_to_spare(valley: Valley) -> Bool {
+  valley.releases.sum() > valley.fields.sum(field => field.want)
+}
+
+fn releases_vary(valley: Valley) -> Bool {
+  valley.releases.any(release => release != valley.releases[0])
 }
 
 fn has_even_start(valley: Valley) -> Bool {
