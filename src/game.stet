@@ -174,6 +174,14 @@ pub spec fn Game.final_sacks(self, canal: Canal, farmer: Farmer) -> Int {
 
 // Returns what the fields would yield if they were harvested now.
 pub fn Game.harvests(self) -> Harvests {
+  // In any round, a farmer's sacks come from the water that their own fields have had so far.
+  claim every farmer: Farmer {
+    result.of(farmer) == range_list(0, @fields.size).sum(number => {
+      field = @fields[number]
+      if field.owner == farmer { field.yield_from(@soaked[number]) } else { 0 }
+    })
+  }
+
   // Once the last release has run, that's what the outlook was.
   claim if @stage() is :harvest {
     every farmer: Farmer { result.of(farmer) == @final_sacks(@canal, farmer) }
