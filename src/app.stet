@@ -36,6 +36,9 @@ pub type App {
       and if choose_gate(@game, farmer, temper) returns chosen { gate == chosen }
   }
 
+  // Trying a gate or letting go of it changes nothing in the game.
+  claim every method except [proceed, advance_water] { identical(@game, old @game) }
+
 // Any number makes a valley, but these are short enough to remember.
 pub fn random_valley() -> u64 { u64(1 + Random.below(99_999)) }
 
@@ -89,6 +92,21 @@ pub fn App.proceed(edit self) {
     @game.moves == before.game.moves + [Move { farmer, gate }]
       and @last_moves.get(farmer) is some(report)
       and report.describes(gate, before.game, @game)
+      and @game.canal.differs_by(before.game.canal, gate)
+      and @game.round == before.game.round
+  }
+
+  // A round that's complete gets its one release, and no gate moves.
+  claim if before.game.stage() is :release {
+    @game.round == before.game.round + 1
+      and @game.moves == before.game.moves
+      and @game.canal == before.game.canal
+  }
+
+  // With no release due and no allowed gate selected, nothing happens.
+  claim if before.game.stage() is not :release
+      and not (before.selected is some(gate) and before.game.refusal(gate) is none) {
+    identical(self, before)
   }
 
   match @game.stage() {
@@ -109,6 +127,7 @@ pub fn App.proceed(edit self) {
 
 pub fn App.advance_water(edit self) {
   require @game.stage() is :release
+  claim @game.moves == old @game.moves and @game.canal == old @game.canal
 
   @release_step += 1
   if @release_step == release_steps { @proceed() }
