@@ -9,6 +9,11 @@ SPEC.md is a brief, so these are decisions that the owner may want to change.
   move that ended the round before.
 - Where does water go at a junction whose gates are all closed? Here it spills to the drain, and
   doesn't back up.
+- Should q ask first in a window that's too small? Here it doesn't, and nothing is saved, so that one
+  key loses a season that was only paused. It could ask there as it does elsewhere.
+- Should every valley have nearly the same surplus of water? Here a random one has from 4% more than
+  its fields want (valley 32077) to 40% (valley 10287). A narrower range would change which valley
+  some numbers give.
 
 ## Rules that must always hold
 1. No water is lost or invented. Every unit that's released ends in a field or the drain.
