@@ -1,19 +1,10 @@
 # Notes
 
 ## Open questions
-SPEC.md is a brief, so these are decisions that the owner may want to change.
-
-- Does a field want its water at each release, or over the season? Here it's over the season, so a
-  field that was thirsty in spring can be drowned by autumn.
-- Does "the move just made" outlast a release? Here it does: whoever opens a round can't undo the
-  move that ended the round before.
-- Where does water go at a junction whose gates are all closed? Here it spills to the drain, and
-  doesn't back up.
-- Should q ask first in a window that's too small? Here it doesn't, and nothing is saved, so that one
-  key loses a season that was only paused. It could ask there as it does elsewhere.
-- Should every valley have nearly the same surplus of water? Here a random one has from 4% more than
-  its fields want (valley 32077) to 40% (valley 10287). A narrower range would change which valley
-  some numbers give.
+- Should a failed save be tried again by itself? Here it's only tried at the next move, release or
+  new season. So if the match's very last save fails, the match resumes from the one before.
+- Should a saved match that can be read but not written be refused? Here only a new FILE has to be
+  written at the start, so that match opens, and its first move brings the warning.
 
 ## Rules that must always hold
 1. No water is lost or invented. Every unit that's released ends in a field or the drain.
@@ -24,8 +15,14 @@ SPEC.md is a brief, so these are decisions that the owner may want to change.
 5. Too much water costs a crop as much as too little.
 6. A computer farmer plays by my rules, and picks its gate by the effect on all three harvests.
 7. What the screen says a gate will do is what it does.
+8. Stopping never changes a match. However the program ends, even if it's killed while saving, the
+   match resumes with nothing lost that was shown as saved, and the same moves give the same result.
+9. Each farmer opens exactly one season of a match, and each season's sacks count exactly once.
 
 ## Other rules
+- A field's want is for the whole season.
+- The ban on reversing a move outlasts a release, but not a season.
+- A junction whose gates are all closed spills to the drain.
 - Every farmer has one field each of beans, wheat and rice, with the same three wants.
 - A valley has one gated outlet to the drain, which starts closed. Every other gate starts open.
 - Every junction serves at least two farmers. If nobody moved, the harvests would be within four
@@ -36,9 +33,25 @@ SPEC.md is a brief, so these are decisions that the owner may want to change.
 - A field has thrived if it yields at least three quarters of a full crop. Below that it's thirsty
   or soggy, and below half it's parched or flooded. It never yields less than nothing.
 - Farmers with equal sacks share the win.
-- A computer farmer looks one move ahead, at the outlook. Mara scores 5 for each sack of her own and
-  -1 for each rival's. Osk scores 4 for his own, -2 for the stronger rival's and -1 for the weaker's.
-  Of equal gates, they take the earliest letter.
+- A computer farmer looks one move ahead, at the outlook, or in a match at the match outlook. Mara
+  scores 5 for each sack of her own and -1 for each rival's. Osk scores 4 for his own, -2 for the
+  stronger rival's and -1 for the weaker's. Of equal gates, they take the earliest letter.
 - The game pauses while the rules are shown, while it asks whether to quit, and in a window that's
-  too small. It asks before quitting only during a season, and not in that small window or at Ctrl-C.
-  Nothing is saved.
+  too small.
+- A single season isn't saved. There q asks first only while it's under way, and not in a window
+  that's too small. Ctrl-C never asks, in a season or a match.
+- A match is three seasons on one valley, each from its starting gates with dry fields. The first
+  season's opening order says who opens each. The most sacks over all three wins.
+- A farmer's match outlook is their sacks from earlier seasons plus this season's outlook.
+- After a match's first two harvests, only n goes on. After the third, n starts a match on a new
+  valley and r one on this valley, and either replaces the match in FILE.
+- Every move, release and new season of a match is saved before it's shown as done, so q doesn't ask.
+- A match resumes behind the page of rules, just as it was, except that the player's tried gate is
+  let go and a release that was running starts again.
+- FILE is refused if it can't be read or first written, isn't a whole saved match, holds play that
+  the rules don't allow, or isn't for the valley that was given. That's one line on standard error
+  and exit code 1, and FILE stays as it was.
+- A saved move of Mara's or Osk's that they wouldn't have chosen is play that the rules don't allow.
+  So a change to their scores, or to the valley that a number gives, has to allow for saved matches.
+- If a later save fails, FILE keeps the last good one and play goes on. Until one succeeds, every
+  page says that the match isn't saved and q asks first, even in a window that's too small.
