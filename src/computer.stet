@@ -1,5 +1,5 @@
 // How a computer farmer chooses a gate.
-import ./field { Farmer, Harvests }
+import ./field { Farmer, Harvests, no_sacks }
 import ./game { Game }
 
 // How much a farmer cares about a sack of their own, and how much they grudge one to the rival
@@ -46,27 +46,33 @@ pub proof fn each_has_their_own_score(outlook: Harvests) {
     and temper.appeal(:osk, outlook) == 4 * osk - 2 * max(you, mara) - min(you, mara)
 }
 
-// Returns the allowed gate with the most appealing outlook, or the first of them in a tie.
-pub fn choose_gate(game: Game, farmer: Farmer, temper: Temper) -> Size {
+// Returns the allowed gate with the most appealing outlook, or the first of them in a tie. In a
+// match, the outlook includes the sacks that were `banked` in earlier seasons.
+pub fn choose_gate(
+  game: Game,
+  farmer: Farmer,
+  temper: Temper,
+  banked: Harvests = no_sacks,
+) -> Size {
   require game.stage() == :turn(farmer)
   claim game.refusal(result) is none
   claim every gate in 0..game.canal.gates.size {
     if game.refusal(gate) is none {
-      temper.appeal(farmer, game.outlook_after(gate))
-        <= temper.appeal(farmer, game.outlook_after(result))
+      temper.appeal(farmer, banked.plus(game.outlook_after(gate)))
+        <= temper.appeal(farmer, banked.plus(game.outlook_after(result)))
     }
   }
 
   // Of equal gates it takes the earliest, so every allowed gate before it is worse.
   claim every gate in 0..result {
     if game.refusal(gate) is none {
-      temper.appeal(farmer, game.outlook_after(gate))
-        < temper.appeal(farmer, game.outlook_after(result))
+      temper.appeal(farmer, banked.plus(game.outlook_after(gate)))
+        < temper.appeal(farmer, banked.plus(game.outlook_after(result)))
     }
   }
 
   allowed =
     List.filled_by(game.canal.gates.size, gate => gate).filter(gate => game.refusal(gate) is none)
-  allowed.max_by(gate => temper.appeal(farmer, game.outlook_after(gate)))
+  allowed.max_by(gate => temper.appeal(farmer, banked.plus(game.outlook_after(gate))))
     else panic("a valley has two gates, and only one is held")
 }

@@ -22,6 +22,12 @@ test "Osk gives up sacks to hurt the leader, where Mara wouldn't" {
   expect Temper.jealous.appeal(:osk, richer) < Temper.jealous.appeal(:osk, spiteful)
 }
 
+test "Osk is jealous of whoever leads the match" {
+  game = Game.new(one_junction([48, 48, 60], :osk))
+  expect choose_gate(game, :osk, :jealous, banked: Harvests { sacks: [70, 0, 0] }) == 0
+  expect choose_gate(game, :osk, :jealous, banked: Harvests { sacks: [0, 70, 0] }) == 1
+}
+
 test "a computer farmer can't reverse the move just made, however much it hurt" {
   var game = Game.new(one_junction([36, 48, 36]))
   game.move_gate(1)

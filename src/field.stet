@@ -22,6 +22,16 @@ pub data Harvests { sacks: [Size; 3] }
 
 pub fn Harvests.of(self, farmer: Farmer) -> Size { @sacks[Int(farmer)] }
 
+pub const no_sacks = Harvests { sacks: [0; 3] }
+
+pub fn Harvests.plus(self, more: Harvests) -> Harvests {
+  claim every farmer: Farmer { result.of(farmer) == @of(farmer) + more.of(farmer) }
+
+  Harvests {
+    sacks: [@sacks[0] + more.sacks[0], @sacks[1] + more.sacks[1], @sacks[2] + more.sacks[2]],
+  }
+}
+
 // A field loses a sack for each unit that it's short of its want or over it, down to nothing.
 pub spec fn Field.yield_from(self, water: Int) -> Int { max(@want - (water - @want).abs(), 0) }
 
