@@ -1,9 +1,12 @@
-// A game in progress, and what the player can do to it. This module knows nothing about keys or
-// the screen.
+// A season or a match in progress, and what the player can do to it. This module knows nothing
+// about keys or the screen.
 import ./computer { choose_gate, temper_of }
-import ./field { Farmer, Harvests }
-import ./game { Game, Move }
+import ./field { Farmer, Harvests, no_sacks }
+import ./game { Game, Move, turn_order }
 import ./generator { generate }
+import ./valley { Valley }
+
+pub const seasons_per_match = 3
 
 // A release is shown in this many steps before it soaks in.
 pub const release_steps = 16
@@ -22,8 +25,14 @@ spec fn Report.describes(self, gate: Size, before: Game, after: Game) -> Bool {
 
 // `selected` is the gate that the farmer whose turn it is has a hand on. A computer farmer selects
 // one as its turn begins, so that the player can see it weighed before it moves.
+//
+// `game` is the season that's being played, and it stays there through its harvest. It joins
+// `earlier_seasons` only when the next one starts.
 pub type App {
   pub readonly valley_number: u64,
+  pub readonly valley: Valley,
+  pub readonly is_match: Bool,
+  pub readonly earlier_seasons: List<Game> = [],
   pub readonly game: Game,
   pub readonly selected: Size? = none,
   pub readonly release_step: Size = 0,
@@ -33,18 +42,94 @@ pub type App {
   // player does.
   claim if @game.stage() is :turn(farmer) and temper_of(farmer) is some(temper) {
     @selected is some(gate)
-      and if choose_gate(@game, farmer, temper) returns chosen { gate == chosen }
+      and if choose_gate(@game, farmer, temper, total_sacks(@earlier_seasons)) returns chosen {
+        gate == chosen
+      }
+  }
+
+  // A match has three seasons, and each is played to its harvest before the next.
+  claim @earlier_seasons.size < if @is_match { 3 } else { 1 }
+  claim every season in @earlier_seasons { season.round == 12 }
+
+  // The first season's opening order says who opens each one.
+  claim every number, season in @earlier_seasons {
+    season.first_mover == turn_order(@valley.first_mover, 0)[number]
+  }
+
+  claim @game.first_mover == turn_order(@valley.first_mover, 0)[@earlier_seasons.size]
+
+  // The valley never changes, and only the start of a season banks anything.
+  claim every method {
+    @valley_number == old @valley_number and @valley == old @valley and @is_match == old @is_match
+  }
+
+  claim every method except [start_next_season] {
+    identical(@earlier_seasons, old @earlier_seasons)
   }
 
   // Trying a gate or letting go of it changes nothing in the game.
-  claim every method except [proceed, advance_water] { identical(@game, old @game) }
+  claim every method except [proceed, advance_water, start_next_season] {
+    identical(@game, old @game)
+  }
 
 // Any number makes a valley, but these are short enough to remember.
 pub fn random_valley() -> u64 { u64(1 + Random.below(99_999)) }
 
-pub fn App.new(valley_number: u64) -> App {
-  game = Game.new(generate(valley_number))
-  App { valley_number, selected: computers_choice(game), game }
+pub fn App.new(valley_number: u64, is_match: Bool = false) -> App {
+  claim result.valley_number == valley_number and result.valley == generate(valley_number)
+  claim result.is_match == is_match and result.earlier_seasons.is_empty()
+  claim is_fresh(result.game, result.valley)
+
+  valley = generate(valley_number)
+  game = Game.new(valley)
+  App { valley_number, valley, is_match, selected: computers_choice(game, no_sacks), game }
+}
+
+// Whether a season is at its start: the valley's own gates and releases, no moves, and no water.
+spec fn is_fresh(game: Game, valley: Valley) -> Bool {
+  game.canal == valley.canal
+    and game.fields == valley.fields
+    and game.releases == valley.releases
+    and game.moves.is_empty()
+    and game.round == 0
+    and every water in game.soaked { water == 0 }
+}
+
+// Returns the seasons so far, ending with the one that's being played.
+pub fn App.seasons(self) -> List<Game> { @earlier_seasons + [@game] }
+
+pub fn App.is_between_seasons(self) -> Bool {
+  claim result == (@is_match and @game.round == 12 and @earlier_seasons.size < 2)
+
+  @is_match and @game.stage() is :harvest and @earlier_seasons.size + 1 < seasons_per_match
+}
+
+pub fn App.start_next_season(edit self) {
+  require @is_between_seasons()
+  claim @earlier_seasons == old @earlier_seasons + [old @game]
+  claim is_fresh(@game, @valley) and @last_moves.is_empty()
+
+  first_mover = turn_order(@valley.first_mover, 0)[@earlier_seasons.size + 1]
+  @earlier_seasons.push(replace(edit @game, Game.new(Valley { ..@valley, first_mover })))
+  @last_moves.clear()
+  @selected = computers_choice(@game, total_sacks(@earlier_seasons))
+}
+
+// Adds the banked sacks to an outlook or a harvest of this season.
+pub fn App.with_banked(self, this_season: Harvests) -> Harvests {
+  claim every farmer: Farmer {
+    result.of(farmer)
+      == @earlier_seasons.sum(season => season.final_sacks(season.canal, farmer))
+        + this_season.of(farmer)
+  }
+
+  total_sacks(@earlier_seasons).plus(this_season)
+}
+
+fn total_sacks(seasons: [Game]) -> Harvests {
+  var total = no_sacks
+  for season in seasons { total = total.plus(season.harvests()) }
+  total
 }
 
 pub fn App.is_your_turn(self) -> Bool { @game.stage() == :turn(:you) }
@@ -122,7 +207,7 @@ pub fn App.proceed(edit self) {
   }
 
   @release_step = 0
-  @selected = computers_choice(@game)
+  @selected = computers_choice(@game, total_sacks(@earlier_seasons))
 }
 
 pub fn App.advance_water(edit self) {
@@ -134,7 +219,7 @@ pub fn App.advance_water(edit self) {
 }
 
 // Returns none unless it's a computer farmer's turn.
-fn computers_choice(game: Game) -> Size? {
+fn computers_choice(game: Game, banked: Harvests) -> Size? {
   :turn(farmer) = game.stage() else return none
-  choose_gate(game, farmer, try temper_of(farmer))
+  choose_gate(game, farmer, try temper_of(farmer), banked)
 }

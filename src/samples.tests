@@ -1,4 +1,5 @@
 // Helpers that several modules' tests share.
+import ./app { App }
 import ./canal { Canal, Gate }
 import ./field { Farmer, Field }
 import ./valley { Valley }
@@ -10,4 +11,20 @@ pub fn one_junction(wants: [Size; 3], first_mover: Farmer = :you) -> Valley {
   gates.push(Gate { from: 0, to: :drain })
   fields = Farmer.all.map(owner => Field { owner, crop: :rice, want: wants[Int(owner)] })
   Valley { canal: Canal.new([:left], gates, 3), fields, releases: [12; 12], first_mover }
+}
+
+// Makes the next move, runs the release or starts the next season. On your turn it moves the gate
+// that's `wanted`, or the next if that's held. By default that's a or b, which is playing plainly.
+pub fn take_step(edit app: App, wanted: Size = 0) {
+  if app.is_between_seasons() { return app.start_next_season() }
+  app.select(wanted % app.game.canal.gates.size)
+  if app.pending_move() is none { app.step_selection(:right) }
+  app.proceed()
+}
+
+// Plays plainly until this many seasons of a match have been harvested.
+pub fn match_after(valley_number: u64, seasons: Size) -> App {
+  var app = App.new(valley_number, is_match: true)
+  while app.seasons().count(season => season.stage() is :harvest) < seasons { take_step(edit app) }
+  app
 }
