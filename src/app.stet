@@ -98,10 +98,12 @@ spec fn is_fresh(game: Game, valley: Valley) -> Bool {
 // Returns the seasons so far, ending with the one that's being played.
 pub fn App.seasons(self) -> List<Game> { @earlier_seasons + [@game] }
 
+pub fn App.season_number(self) -> Int { @earlier_seasons.size + 1 }
+
 pub fn App.is_between_seasons(self) -> Bool {
   claim result == (@is_match and @game.round == 12 and @earlier_seasons.size < 2)
 
-  @is_match and @game.stage() is :harvest and @earlier_seasons.size + 1 < seasons_per_match
+  @is_match and @game.stage() is :harvest and @season_number() < seasons_per_match
 }
 
 pub fn App.start_next_season(edit self) {

@@ -1,6 +1,6 @@
 // Draws the whole board while the season lasts.
 import extra/tui { Frame, Run, Style }
-import ./app { App, Report }
+import ./app { App, Report, seasons_per_match }
 import ./canal { Canal }
 import ./canal_map { Scene, letter }
 import ./field { Farmer }
@@ -9,6 +9,13 @@ import ./paint
 import ./plots
 
 const table_row = 18
+
+// Where each column of the farmers' table starts. They close up to make room for the match outlook.
+data Columns { sacks: Int, outlook: Int, last_move: Int, effect: Int }
+
+const season_columns = Columns { sacks: 11, outlook: 19, last_move: 34, effect: 46 }
+const match_columns = Columns { sacks: 9, outlook: 15, last_move: 42, effect: 53 }
+const match_outlook_column = 27
 
 pub fn draw(edit frame: Frame, app: App) {
   game = app.game
@@ -36,38 +43,61 @@ fn draw_heading(edit frame: Frame, app: App) {
     text = if round < app.game.round { " ·" } else { "{units}" }
     frame.put(44 + 3 * round, 0, text, Style { ..paint.water, reverse: is_next })
   }
+
+  if app.is_match {
+    frame.put(1, 1, "Season {app.season_number()}/{seasons_per_match}", paint.strong)
+  }
 }
 
 // Lists the farmers in this round's order.
 fn draw_farmers(edit frame: Frame, app: App) {
   game = app.game
-  heading = " Order   Sacks   Outlook        Last move   Its effect on the outlook"
-  frame.put(2, table_row, heading, paint.faint)
+  columns = if app.is_match { match_columns } else { season_columns }
+  frame.put(3, table_row, "Order", paint.faint)
+  frame.put(columns.sacks, table_row, "Sacks", paint.faint)
+  frame.put(columns.outlook, table_row, "Outlook", paint.faint)
+  if app.is_match {
+    frame.put(match_outlook_column, table_row, "Match outlook", paint.faint)
+  }
+
+  frame.put(columns.last_move, table_row, "Last move", paint.faint)
+  frame.put(columns.effect, table_row, "Its effect on the outlook", paint.faint)
+
   for place, farmer in turn_order(game.first_mover, game.round) {
     row = table_row + 1 + place
     if game.stage() == :turn(farmer) { frame.put(1, row, "»", paint.changed) }
     frame.put(3, row, farmer.title, paint.farmer(farmer))
-    frame.put(11, row, "{game.harvests().of(farmer)}".pad_start(5), paint.plain)
+    frame.put(columns.sacks, row, "{game.harvests().of(farmer)}".pad_start(5), paint.plain)
 
     outlook = game.outlook().of(farmer)
-    frame.put(19, row, "{outlook}".pad_start(2), paint.strong)
+    frame.put(columns.outlook, row, "{outlook}".pad_start(2), paint.strong)
     if app.pending_move() is some(gate) {
       after = game.outlook_after(gate).of(farmer)
-      frame.put(22, row, "→ {"{after}".pad_start(2)}", paint.changed)
-      frame.put_row(27, row, [difference(after - outlook)])
+      frame.put(columns.outlook + 3, row, "→ {"{after}".pad_start(2)}", paint.changed)
+      frame.put_row(columns.outlook + 8, row, [difference(after - outlook)])
     }
 
-    if app.last_moves.get(farmer) is some(report) { draw_report(edit frame, row, report) }
+    if app.is_match { draw_match_outlook(edit frame, row, app, farmer) }
+    if app.last_moves.get(farmer) is some(report) { draw_report(edit frame, row, columns, report) }
   }
 }
 
-fn draw_report(edit frame: Frame, row: Int, report: Report) {
+fn draw_match_outlook(edit frame: Frame, row: Int, app: App, farmer: Farmer) {
+  outlook = app.with_banked(app.game.outlook()).of(farmer)
+  frame.put(match_outlook_column, row, "{outlook}".pad_start(3), paint.strong)
+  if app.pending_move() is some(gate) {
+    after = app.with_banked(app.game.outlook_after(gate)).of(farmer)
+    frame.put(match_outlook_column + 4, row, "→ {"{after}".pad_start(3)}", paint.changed)
+  }
+}
+
+fn draw_report(edit frame: Frame, row: Int, columns: Columns, report: Report) {
   verb = if report.opened { "opened" } else { "closed" }
-  frame.put(34, row, "{verb} {letter(report.gate)}", paint.plain)
+  frame.put(columns.last_move, row, "{verb} {letter(report.gate)}", paint.plain)
   for place, farmer in Farmer.all {
     name = Run { text: "{farmer.title} ", style: paint.faint }
     change = report.after.of(farmer) - report.before.of(farmer)
-    frame.put_row(46 + 10 * place, row, [name, difference(change)])
+    frame.put_row(columns.effect + 10 * place, row, [name, difference(change)])
   }
 }
 

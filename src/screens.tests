@@ -71,10 +71,12 @@ pub fn Screen.plot_below(self, gate: Size) -> Text {
   lines.filter(line => not line.is_empty()).join(" ")
 }
 
+fn Screen.last_move_column(self) -> Size { @cells(0, 18, 80).cut_text("Last move").0.size }
+
 // Returns a farmer's row of the table, up to the last move, such as "» You 15 28 → 31 +3".
-pub fn Screen.standing(self, place: Size) -> Text { @words(0, 19 + place, 34) }
+pub fn Screen.standing(self, place: Size) -> Text { @words(0, 19 + place, @last_move_column()) }
 
 // Returns the rest of that row, such as "closed k You -5 Mara 0 Osk -20".
-pub fn Screen.last_move(self, place: Size) -> Text { @words(34, 19 + place, 46) }
+pub fn Screen.last_move(self, place: Size) -> Text { @words(@last_move_column(), 19 + place, 46) }
 
 pub fn Screen.message(self) -> Text { @words(0, 22, 80) }

@@ -88,8 +88,12 @@ fn play(edit app: App) {
 }
 
 fn offer_another(edit app: App) {
-  if ui.is_pressed(:char('n')) { app = App.new(random_valley()) }
-  if ui.is_pressed(:char('r')) { app = App.new(app.valley_number) }
+  if app.is_between_seasons() {
+    if ui.is_pressed(:char('n')) { app.start_next_season() }
+  } else {
+    if ui.is_pressed(:char('n')) { app = App.new(random_valley(), app.is_match) }
+    if ui.is_pressed(:char('r')) { app = App.new(app.valley_number, app.is_match) }
+  }
 }
 
 fn draw_centered(edit frame: Frame, state: State) {
@@ -128,6 +132,8 @@ fn game_keys(app: App) -> List<(Text, Text)> {
   match app.game.stage() {
     :turn(:you) => [(gates, "try a gate"), ("Enter", "move it"), ("Esc", "let go")]
     :turn(_) | :release => [("Space", "hurry")]
+    :harvest if app.is_between_seasons() => [("n", "next season")]
+    :harvest if app.is_match => [("n", "match on a new valley"), ("r", "match on this one")]
     :harvest => [("n", "new valley"), ("r", "replay this one")]
   }
 }

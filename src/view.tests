@@ -1,13 +1,16 @@
 // A Session runs the view with no terminal. You move first in valley 2, and Osk does in valley 3.
-import ./field { Farmer }
+import ./field { Farmer, Harvests, no_sacks }
 import ./game { Game, turn_order }
+import ./samples { match_after }
 import ./screens { GateShown, Screen }
 
 type Sitting { state: State, session: ui.Session }
 
 // Starts the program, and leaves the page of rules.
-fn sit_down(valley_number: u64) -> Sitting {
-  state = State { app: App.new(valley_number) }
+fn sit_down(valley_number: u64) -> Sitting { sit_down_to(App.new(valley_number)) }
+
+fn sit_down_to(take app: App) -> Sitting {
+  state = State { app }
   var sitting = Sitting { state, session: ui.Session.new((80, 24)) }
   _ = sitting.press("\r")
   sitting
@@ -311,12 +314,24 @@ fn effect(now: Game, next: Game, farmer: Farmer) -> Text {
 }
 
 // Checks each farmer's sacks, their outlook before and after any move, and their own last move.
-fn check_table(screen: Screen, now: Game, next: Game, last_moves: Map<Farmer, Text>) {
+// In a match it checks their match outlook too.
+fn check_table(
+  screen: Screen,
+  now: Game,
+  next: Game,
+  last_moves: Map<Farmer, Text>,
+  banked: Harvests?,
+) {
   for place, farmer in turn_order(now.first_mover, now.round) {
     var standing = "{farmer.title} {now.harvests().of(farmer)} {now.outlook().of(farmer)}"
     if now.stage() is :turn(mover) {
       standing += " → {next.outlook().of(farmer)} {effect(now, next, farmer)}"
       if mover == farmer { standing = "» {standing}" }
+    }
+
+    if banked?.of(farmer) is some(sacks) {
+      standing += " {sacks + now.outlook().of(farmer)}"
+      if now.stage() is :turn(_) { standing += " → {sacks + next.outlook().of(farmer)}" }
     }
 
     expect screen.standing(place) == standing
@@ -383,16 +398,14 @@ fn check_results(page: Str, game: Game) {
       crops.push("{field.crop.name} {field.condition(water).name} ({field.sacks(water)})")
     }
 
-    row = lines.find_where(line => line.starts_with("{farmer.title} ")) else panic("no row")
+    row = lines.find_where(line => line.starts_with("{farmer.title} ") and line.ends_with(" sacks"))
+      else panic("no row")
     expect lines[row + 1] == crops.join(" ")
   }
 }
 
-test "in any season, the water and the harvest turn out as the screen said" (
-  valley_number: u64,
-  choices: [u8; 12],
-) {
-  var sitting = sit_down(valley_number)
+// Plays a season to its harvest page, and checks the screen at every step.
+fn check_season(edit sitting: Sitting, choices: [u8; 12], banked: Harvests? = none) {
   var last_outlook = sitting.state.app.game.outlook()
   var last_moves = Map<Farmer, Text>()
   while sitting.state.app.game.stage() is not :harvest {
@@ -408,7 +421,7 @@ test "in any season, the water and the harvest turn out as the screen said" (
     screen = Screen(before)
     check_map(screen, now, next)
     check_plots(screen, now, next)
-    check_table(screen, now, next, last_moves)
+    check_table(screen, now, next, last_moves, banked)
     check_message(screen, now, next)
     if now.stage() is :turn(farmer) { last_moves[farmer] = move_report(now, next) }
 
@@ -433,4 +446,94 @@ test "in any season, the water and the harvest turn out as the screen said" (
       line.starts_with("   {farmer.title} ") and line.contains(" {last_outlook.of(farmer)} of ")
     })
   }
+}
+
+test "in any season, the water and the harvest turn out as the screen said" (
+  valley_number: u64,
+  choices: [u8; 12],
+) {
+  var sitting = sit_down(valley_number)
+  check_season(edit sitting, choices)
+}
+
+fn words_by_line(page: Str) -> List<Text> {
+  page.lines().map(line => line.words().list().join(" "))
+}
+
+test "in any match, each farmer opens one season, and each season's sacks count once" (
+  valley_number: u64,
+  choices: [[u8; 12]; 3],
+) {
+  set_time_limit(120s)
+  var sitting = sit_down_to(App.new(valley_number, is_match: true))
+  start = copy sitting.state.app.game
+  var banked = no_sacks, rows = Farmer.all.map(farmer => "{farmer.title}")
+  for place, opener in turn_order(start.first_mover, 0) {
+    if place > 0 { _ = sitting.press("n") }
+    game = copy sitting.state.app.game
+    expect sitting.screen().lines()[1].starts_with(" Season {place + 1}/3 ")
+    expect game.stage() == :turn(opener) and game.held_gate() is none and game.soaked.sum() == 0
+    expect game.canal == start.canal and game.releases == start.releases
+
+    check_season(edit sitting, choices[place], banked)
+    lines = words_by_line(sitting.screen())
+    for row, sacks in sitting.state.app.game.harvests().sacks {
+      banked.sacks[row] += sacks
+      rows[row] += " {sacks}"
+      expect lines[20 + row] == "{rows[row]} {banked.sacks[row]}"
+    }
+
+    expect lines[1].contains("the match") == (place == 2)
+  }
+
+  verdict = sitting.screen().lines()[1]
+  for farmer in Farmer.all {
+    is_named = verdict.contains(farmer.title) or verdict.contains("All three")
+    expect is_named == (banked.of(farmer) == banked.sacks.max())
+  }
+}
+
+test "after a match's first two harvests, only n goes on" {
+  var sitting = sit_down_to(match_after(2, seasons: each(1, 2)))
+  page = sitting.screen()
+  expect page.lines()[23] == " n next season   ? rules   q quit"
+  for key in ["\r", " ", "r"] { expect sitting.press(key) == page }
+  expect sitting.wait(3s) == page and sitting.press("n").contains("Release 1/12")
+}
+
+test "the next season starts afresh, and the board adds the match outlooks" {
+  var sitting = sit_down_to(match_after(2, seasons: 1))
+  board = sitting.press("n")
+  expect board.contains("Season 2/3") and board.contains("Release 1/12")
+  expect water_shown(board).sum() == 0 and not board.contains("×")
+  expect sitting.state.app.game.canal.gates.count(gate => not gate.is_open) == 1
+  expect board.contains("█d█")
+  expect board.lines()[18..23] == [
+    "   Order Sacks Outlook     Match outlook  Last move  Its effect on the outlook",
+    " » Mara      0 42 → 42 0    59 →  59",
+    "   Osk       0 42 →  7 -35  71 →  36",
+    "   You       0 41 → 23 -18  54 →  36",
+    " Mara closes e. Its junction spills 7 to the drain.",
+  ]
+}
+
+test "the third harvest names the match's winners, and then r and n start another match" {
+  finished = match_after(35, seasons: 3)
+  var sitting = sit_down_to(finished)
+  lines = sitting.screen().lines().map(line => "{line}")
+  expect lines[..2] == [
+    " The harvest is in. Mara wins season 3, with 57 sacks.",
+    " Mara and Osk share the match, with 156 sacks each.",
+  ]
+  expect lines[18..23] == [
+    " Of 241 units released, 202 soaked into the fields and 39 ran to the drain.",
+    "      Season 1  Season 2  Season 3  Total  This was valley 35.",
+    " You         8         2         9     19",
+    " Mara       48        51        57    156",
+    " Osk        46        56        54    156",
+  ]
+  expect sitting.press("r") == sit_down_to(App.new(35, is_match: true)).screen()
+
+  Random.below.answer_next(40)
+  expect sit_down_to(finished).press("n") == sit_down_to(App.new(41, is_match: true)).screen()
 }
