@@ -1,0 +1,63 @@
+// What's saved of a match. It's just the play so far, and resuming plays that again by the rules,
+// so no file can give gates, water or sacks that play couldn't have reached.
+import json { Json }
+import ./app { App }
+import ./game { Game }
+
+// The gates that were moved, in order, and the number of releases that have soaked in.
+pub data SavedSeason { gates: List<Size>, releases: Size }
+pub data SavedMatch { valley: u64, seasons: List<SavedSeason> }
+
+pub SavedMatch is Json { is_saved = true }
+
+pub table Flaw | reason: LogLine {
+  empty        | "it's empty"
+  not_a_match  | "it isn't a saved match, or it's cut short"
+  illegal_play | "it holds play that the rules don't allow"
+}
+
+fn SavedSeason.of(game: Game) -> SavedSeason {
+  claim result.releases == game.round and result.gates.size == game.moves.size
+  claim every turn, move in game.moves { result.gates[turn] == move.gate }
+
+  SavedSeason { gates: game.moves.map(move => move.gate), releases: game.round }
+}
+
+pub fn SavedMatch.of(app: App) -> SavedMatch {
+  SavedMatch { valley: app.valley_number, seasons: app.seasons().map(game => SavedSeason.of(game)) }
+}
+
+// There's no newline at the end, so a file that has lost even one byte is refused.
+pub fn SavedMatch.encode(self) -> Text { json.encode(self) }
+
+pub fn SavedMatch.decode(contents: [u8]) -> SavedMatch {
+  if contents.is_empty() { fail Flaw.empty }
+  json.decode_saved<SavedMatch>(contents) catch _ { fail Flaw.not_a_match }
+}
+
+pub fn SavedMatch.resume(self) -> App {
+  // Nothing that was saved is dropped, and nothing is played that wasn't saved.
+  claim if succeeds { result.is_match and SavedMatch.of(result) == self }
+
+  var app = App.new(@valley, is_match: true)
+  for number, season in @seasons {
+    if number > 0 and app.is_between_seasons() { app.start_next_season() }
+    replay(edit app, season)
+  }
+
+  if SavedMatch.of(app) != self { fail Flaw.illegal_play }
+  app
+}
+
+// Plays a season as the saved one went, if it can. The computer farmers choose for themselves, and
+// a gate that isn't allowed doesn't move, so only legal play comes out as it was saved.
+fn replay(edit app: App, season: SavedSeason) {
+  for gate in season.gates {
+    if app.game.stage() is :release { app.proceed() }
+    if gate >= app.game.canal.gates.size { fail Flaw.illegal_play }
+    app.select(gate)
+    app.proceed()
+  }
+
+  if app.game.stage() is :release and app.game.round < season.releases { app.proceed() }
+}

@@ -1,0 +1,96 @@
+import ./samples { match_after, take_step }
+
+fn resume_text(text: Str) -> App { SavedMatch.decode(text).resume() }
+
+test "a match is saved as its play so far, which later versions have to read too" {
+  var app = App.new(2, is_match: true)
+  for _ in 0..3 { take_step(edit app) }
+  text = `{"valley":2,"seasons":[{"gates":[0,3,0],"releases":0}]}`
+  expect SavedMatch.of(app).encode() == text and resume_text(text) == app
+}
+
+test "stopping at any step of any match changes nothing" (
+  valley_number: u64,
+  choices: [u8; 36],
+  stop_after: u8,
+) {
+  var app = App.new(valley_number, is_match: true)
+
+  // A match is 108 moves, 36 releases and 2 new seasons.
+  for step in 0..Int(stop_after) % 147 { take_step(edit app, Int(choices[step / 4 % 36])) }
+  expect resume_text(SavedMatch.of(app).encode()) == app
+}
+
+test "a match that's resumed after every step ends as one that never stopped" {
+  set_time_limit(120s)
+  var app = App.new(2, is_match: true)
+  for _ in 0..146 {
+    take_step(edit app)
+    resumed = resume_text(SavedMatch.of(app).encode())
+    expect resumed == app
+    app = resumed
+  }
+
+  expect app == match_after(2, seasons: 3)
+}
+
+test "a tried gate is let go, and a release that was running starts again" {
+  var app = App.new(2, is_match: true)
+  app.select(5)
+  expect SavedMatch.of(app).resume() == App.new(2, is_match: true)
+
+  for _ in 0..3 { take_step(edit app) }
+  before = copy app
+  for _ in 0..10 { app.advance_water() }
+  expect SavedMatch.of(app).resume() == before
+}
+
+test "a file that's cut short anywhere is refused" {
+  text = SavedMatch.of(match_after(2, seasons: 3)).encode()
+  expect resume_text("") fails :empty
+  for end in 1..text.size { expect resume_text(text[..end]) fails :not_a_match }
+}
+
+test "a file that isn't a saved match is refused" {
+  text = each(
+    "hello",
+    `{}`,
+    `{"valley":2}`,
+    `{"valley":-2,"seasons":[{"gates":[],"releases":0}]}`,
+    `{"valley":2,"seasons":[{"gates":[-1],"releases":0}]}`,
+    `{"valley":2,"seasons":[{"gates":[],"releases":0}],"banked":99}`,
+    `{"valley":2,"seasons":[{"gates":[],"releases":0}]}hello`,
+  )
+
+  expect resume_text(text) fails :not_a_match
+}
+
+// In valley 2, you close a, Mara opens d and Osk opens a.
+fn valley_2(seasons: Str) -> Text { `{"valley":2,"seasons":[` + seasons + "]}" }
+
+test "play that the rules don't allow is refused" {
+  seasons = each(
+    "",                                                          // no season
+    `{"gates":[16],"releases":0}`,                               // no such gate
+    `{"gates":[0,0],"releases":0}`,                              // Mara reverses your move
+    `{"gates":[0,3,0,4,0,0],"releases":1}`,                      // you reverse Osk's
+    `{"gates":[0,4],"releases":0}`,                              // not the gate that Mara picks
+    `{"gates":[0,3],"releases":1}`,                              // a release before Osk has moved
+    `{"gates":[0,3,0],"releases":2}`,                            // a release that runs twice
+    `{"gates":[0,3,0,4],"releases":0}`,                          // a release that's skipped
+    `{"gates":[0,3,0],"releases":1},{"gates":[],"releases":0}`,  // a season that's cut off
+  )
+
+  expect resume_text(valley_2(seasons)) fails :illegal_play
+}
+
+test "nothing can be played after a harvest, or after the third season" {
+  var saved = SavedMatch.of(match_after(2, seasons: 3))
+  match each(0..3) {
+    0 => saved.seasons[each(0..3)].gates.push(5)
+    1 => saved.seasons[each(0..3)].releases += 1
+    else => saved.seasons.push(SavedSeason { gates: [], releases: 0 })
+  }
+
+  expect saved.resume() fails :illegal_play
+}
