@@ -1,0 +1,52 @@
+// The file that a match is kept in.
+import io
+import ./app { App, random_valley }
+import ./saved_match { Flaw, SavedMatch }
+
+// A whole match takes under 500 bytes. This keeps some other file, which may be huge or endless,
+// from being read into memory just to be refused.
+const max_bytes = 1_000_000
+
+// `latest` is the match as it was when it was opened or a save was last tried.
+pub type MatchFile { path: Path, latest: SavedMatch, pub readonly is_saved: Bool = true }
+
+pub data OtherValley { saved: u64, given: u64 }
+
+// Resumes the match in a file. If there's no such file, it starts one and saves it there.
+pub fn open(path: Path, valley_number: u64?) -> (App, MatchFile) {
+  // Only a file that's missing is written, so one that's refused stays as it was.
+  claim before io.save(_, _, _) { read_if_there returned none }
+
+  contents = read_if_there(path) else {
+    app = App.new(valley_number else random_valley(), is_match: true)
+    latest = SavedMatch.of(app)
+    io.save(path, latest.encode())
+    return (app, MatchFile { path, latest })
+  }
+
+  latest = SavedMatch.decode(contents)
+  app = latest.resume()
+  if valley_number is some(given) and given != latest.valley {
+    fail OtherValley { saved: latest.valley, given }
+  }
+
+  (app, MatchFile { path, latest })
+}
+
+fn read_if_there(path: Path) -> List<u8>? {
+  io.read(path, max_bytes) catch e {
+    if e.reason is :too_large { fail Flaw.not_a_match }
+    if e.reason is not :missing { fail e }
+    return none
+  }
+}
+
+// Saves the match if there has been a move, a release or a new season since the last try. A save
+// replaces the whole file or none of it.
+pub fn MatchFile.keep_up(edit self, app: App) {
+  now = SavedMatch.of(app)
+  if now == @latest { return }
+  @latest = now
+  @is_saved = true
+  io.save(@path, now.encode()) catch _ { @is_saved = false }
+}

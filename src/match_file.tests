@@ -1,0 +1,56 @@
+import system { FakeDisk }
+import ./samples { take_step }
+
+with Fs, Disk, FileInfo, FileControl = FakeDisk.new()
+
+test "a new match is saved at once, on the given valley or a random one" {
+  expect open("given", 2).0 == App.new(2, is_match: true)
+  expect open("given", each(2, none)).0 == App.new(2, is_match: true)
+
+  Random.below.answer_next(40)
+  _ = open("random", none)
+  expect open("random", none).0 == App.new(41, is_match: true)
+}
+
+test "each step is saved, and trying a gate writes nothing" {
+  var (app, file) = open("match", 2)
+  changes = Fs.changes_tried
+  app.select(5)
+  file.keep_up(app)
+  expect Fs.changes_tried == changes
+
+  for _ in 0..4 {
+    take_step(edit app)
+    file.keep_up(app)
+    expect file.is_saved and open("match", none).0 == app
+  }
+}
+
+test "a failed save leaves the last good one, and the next has all that was missed" {
+  var (app, file) = open("match", 2)
+  Fs.free_bytes = 0
+  take_step(edit app)
+  file.keep_up(app)
+  expect not file.is_saved and open("match", none).0 == App.new(2, is_match: true)
+
+  Fs.free_bytes = 1_000_000
+  take_step(edit app)
+  file.keep_up(app)
+  expect file.is_saved and open("match", none).0 == app
+}
+
+test "a file that can't be read isn't taken for a missing one" {
+  _ = open("match", 2)
+  before = copy Fs.files
+  Fs.read.answer_next(:failed(:denied))
+  expect open("match", 3) fails io.Error { reason: :denied, .. }
+  expect Fs.files == before
+}
+
+test "another valley's match is refused, and so is a huge file" {
+  _ = open("match", 2)
+  expect open("match", 3) fails OtherValley { saved: 2, given: 3 }
+
+  Fs.files["film"] = List.filled(max_bytes + 1, u8(0))
+  expect open("film", none) fails Flaw.not_a_match
+}
