@@ -2,6 +2,9 @@
 import extra/tui { Frame }
 import ./paint
 
+// This page leaves a row free below its title, for a warning.
+pub const spare_row = 1
+
 // Each line has a label for the margin, and its text.
 const lines: List<(Text, Text)> = [
   ("Aim", "Have the most sacks after twelve releases of water."),
@@ -22,13 +25,16 @@ const lines: List<(Text, Text)> = [
   ("", "Try a gate to see how it changes all three, before you move it."),
   ("", ""),
   ("Rivals", "Mara mostly minds her own crops. Osk is jealous of whoever is ahead."),
+  ("", ""),
+  ("Match", "Start with --match FILE to play three seasons, one from each seat."),
+  ("", "The most sacks in all wins. FILE saves it, so you can stop any time."),
 ]
 
 pub fn draw(edit frame: Frame) {
   title = "≈≈≈≈≈≈≈  Turns at the Sluice  ≈≈≈≈≈≈≈"
-  paint.centered(edit frame, paint.columns / 2, 1, title, paint.water)
+  paint.centered(edit frame, paint.columns / 2, 0, title, paint.water)
   for row, (label, text) in lines {
-    frame.put(1, 3 + row, label, paint.farmer(:you))
-    frame.put(10, 3 + row, text, if text.starts_with(" ") { paint.water } else { paint.plain })
+    frame.put(1, 2 + row, label, paint.farmer(:you))
+    frame.put(10, 2 + row, text, if text.starts_with(" ") { paint.water } else { paint.plain })
   }
 }

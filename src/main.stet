@@ -1,4 +1,4 @@
-// sluice [VALLEY]
+// sluice [--match FILE] [VALLEY]
 //
 // Plays Turns at the Sluice on the terminal.
 import cli
@@ -7,14 +7,17 @@ import screen_io { ScreenIo }
 import terminal
 import extra/term_ui as ui
 import ./app { App, random_valley }
+import ./match_file { OtherValley }
+import ./saved_match { Flaw }
 import ./view
 
 // Share a canal with two computer farmers, and bring in the best harvest.
 data Options {
-  valley: u64?,  // the number of the valley to play, or else a random one
+  valley: u64?,           // the number of the valley to play, or else a random one
+  match_file: cli.File?,  // play a match of three seasons that's saved in FILE, or resume it
 }
 
-Options is cli.Cli { valley as "VALLEY" }
+Options is cli.Cli { valley as "VALLEY", match_file as "--match FILE" }
 
 // How long the program has to finish after a signal such as SIGTERM.
 const time_to_stop = 5s
@@ -36,7 +39,21 @@ fn run_on_screen(edit state: view.State) -> ui.Ending {
 
 fn main() -> u8 {
   options = cli.read<Options>("sluice") catch e { return cli.report(e) }
-  var state = view.State { app: App.new(options.valley else random_valley()) }
+  var state = if options.match_file is some(name) {
+    (app, file) = match_file.open(name.path(), options.valley) catch e {
+      return io.report(1, match e {
+        io.Error(error) => "sluice: {error}"
+        Flaw(flaw) => "sluice: {name}: {flaw.reason}"
+        OtherValley { saved, given } =>
+          "sluice: {name}: its match is on valley {saved}, not {given}"
+      })
+    }
+
+    view.State { app, file }
+  } else {
+    view.State { app: App.new(options.valley else random_valley()) }
+  }
+
   ending = run_on_screen(edit state) catch e {
     return io.report(1, "sluice: can't use the terminal: {e}")
   }

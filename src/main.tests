@@ -1,9 +1,10 @@
 // These tests run the real main on a fake terminal. Time is simulated, so waiting takes no time.
 import sockets { FakeSignals }
-import system { FakeEnv, FakeLog, FakeStdin, FakeStdout }
+import system { FakeDisk, FakeEnv, FakeLog, FakeStdin, FakeStdout }
 import unix { FakeTerminal }
 
 with Env = FakeEnv.new(),
+  Fs, Disk, FileInfo, FileControl = FakeDisk.new(),
   Log = FakeLog.new(),
   Signals = FakeSignals.new(),
   Stdin = FakeStdin { input: [], stays_open: true },
@@ -49,4 +50,38 @@ test "the valley that's asked for is the one that's played" {
 test "a valley that isn't a number is refused" {
   Env.arguments = [each("north", "-1")]
   expect main() == 2 and not Stdout.out.contains("Sluice")
+}
+
+test "without --match, nothing is saved" {
+  run_as_written()
+  Env.arguments = ["2"]
+  Stdin.after(1s, "\ra\rqy")
+  expect main() == 0 and Fs.changes_tried == 0
+}
+
+// In valley 2, you have closed a, Mara has opened d and Osk has opened a.
+const first_round = `{"valley":2,"seasons":[{"gates":[0,3,0],"releases":0}]}`
+
+test "a file that can't be resumed is refused in one line, and stays as it was" {
+  (contents, reason) = each(
+    (first_round, "its match is on valley 2, not 3"),
+    (first_round[..first_round.size / 2], "it isn't a saved match, or it's cut short"),
+    ("", "it's empty"),
+    ("hello", "it isn't a saved match, or it's cut short"),
+    (
+      `{"valley":3,"seasons":[{"gates":[0,0],"releases":0}]}`,
+      "it holds play that the rules don't allow",
+    ),
+  )
+
+  Fs.files["my.match"] = copy contents.bytes
+  Env.arguments = ["--match", "my.match", "3"]
+  expect main() == 1 and Log.lines == ["sluice: my.match: {reason}"]
+  expect Stdout.out.is_empty() and Fs.files["my.match"] == contents.bytes and Fs.changes_tried == 0
+}
+
+test "a file in a folder that doesn't exist is refused" {
+  Env.arguments = ["--match", "gone/my.match"]
+  expect main() == 1 and Log.lines == [`sluice: "gone/my.match": no such file or folder`]
+  expect Stdout.out.is_empty() and Fs.files.is_empty()
 }

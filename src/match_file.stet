@@ -3,8 +3,8 @@ import io
 import ./app { App, random_valley }
 import ./saved_match { Flaw, SavedMatch }
 
-// A whole match takes under 500 bytes. This keeps some other file, which may be huge or endless,
-// from being read into memory just to be refused.
+// A whole match takes under 500 bytes. This keeps some other file, which may be huge, from being
+// read into memory just to be refused.
 const max_bytes = 1_000_000
 
 // `latest` is the match as it was when it was opened or a save was last tried.
@@ -33,12 +33,12 @@ pub fn open(path: Path, valley_number: u64?) -> (App, MatchFile) {
   (app, MatchFile { path, latest })
 }
 
+// It looks first, since reading a named pipe could wait forever.
 fn read_if_there(path: Path) -> List<u8>? {
-  io.read(path, max_bytes) catch e {
-    if e.reason is :too_large { fail Flaw.not_a_match }
-    if e.reason is not :missing { fail e }
-    return none
-  }
+  stat = try io.stat(path)
+  if stat.kind is not :file { fail Flaw.not_a_file }
+  if stat.size > max_bytes { fail Flaw.not_a_match }
+  io.read(path)
 }
 
 // Saves the match if there has been a move, a release or a new season since the last try. A save

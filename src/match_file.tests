@@ -47,10 +47,11 @@ test "a file that can't be read isn't taken for a missing one" {
   expect Fs.files == before
 }
 
-test "another valley's match is refused, and so is a huge file" {
+test "another valley's match is refused, and so are a huge file and a folder" {
   _ = open("match", 2)
   expect open("match", 3) fails OtherValley { saved: 2, given: 3 }
 
   Fs.files["film"] = List.filled(max_bytes + 1, u8(0))
   expect open("film", none) fails Flaw.not_a_match
+  expect open("/tmp", none) fails Flaw.not_a_file
 }

@@ -7,6 +7,9 @@ pub const columns = 80
 pub const rows = 24
 pub const message_row = rows - 2
 
+// The board and the harvest page leave this row free for a warning.
+pub const spare_row = 17
+
 pub fn ink(color: u8, bold: Bool = false) -> Style {
   Style { color: :numbered(color), background: :numbered(234), bold }
 }
@@ -18,6 +21,7 @@ pub const water = ink(39)
 pub const changed = ink(226, bold: true)
 pub const good = ink(113)
 pub const bad = ink(203)
+pub const alarm = Style { ..bad, bold: true, reverse: true }
 
 pub table farmer(farmer: Farmer) -> Style {
   :you  => ink(221, bold: true)

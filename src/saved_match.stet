@@ -11,6 +11,7 @@ pub data SavedMatch { valley: u64, seasons: List<SavedSeason> }
 pub SavedMatch is Json { is_saved = true }
 
 pub table Flaw | reason: LogLine {
+  not_a_file   | "it isn't a plain file"
   empty        | "it's empty"
   not_a_match  | "it isn't a saved match, or it's cut short"
   illegal_play | "it holds play that the rules don't allow"

@@ -5,6 +5,7 @@ import ./app { App, random_valley }
 import ./board
 import ./canal_map { letter }
 import ./help
+import ./match_file { MatchFile }
 import ./paint
 import ./results
 
@@ -15,19 +16,36 @@ const release_step_time = 100ms
 // The game only goes on while the page is `game`.
 pub type Page = help | game | confirm_quit
 
-pub data State { app: App, page: Page = :help }
+// A single season has no file.
+pub data State { app: App, file: MatchFile? = none, page: Page = :help }
+
+fn State.is_unsaved_match(self) -> Bool { @file is some(file) and not file.is_saved }
 
 // This runs again after every key or timer, so the state only changes inside a handler.
 pub fn show(edit state: State) {
   ui.with_size((columns, rows) => {
     if columns < paint.columns or rows < paint.rows {
-      ui.text("Paused. The valley needs a window of {paint.columns} by {paint.rows}, or q quits.")
-      if ui.is_pressed(:char('q')) { ui.quit() }
+      show_paused(edit state)
     } else {
       handle_events(edit state)
       ui.canvas((edit frame) => draw_centered(edit frame, state))
     }
   })
+}
+
+// The warning comes first, since the window may have no room for the rest.
+fn show_paused(edit state: State) {
+  needs = "Paused. The valley needs a window of {paint.columns} by {paint.rows}, or q quits."
+  if not state.is_unsaved_match() {
+    ui.text(needs)
+    if ui.is_pressed(:char('q')) { ui.quit() }
+  } else if state.page is :confirm_quit {
+    ui.text("{warning(state)} y quits, n doesn't.")
+    take_answer(edit state)
+  } else {
+    ui.text("{warning(state)} {needs}")
+    if ui.is_pressed(:char('q')) { ask_to_quit(edit state) }
+  }
 }
 
 fn handle_events(edit state: State) {
@@ -46,26 +64,32 @@ fn handle_events(edit state: State) {
         play(edit state.app)
       }
 
+      // This comes before the page is drawn, so a step is never shown before its save is tried.
+      if edit state.file is some(file) { file.keep_up(state.app) }
+
       if ui.is_pressed(:char('?')) { state.page = :help }
       if ui.is_pressed(:char('q')) { ask_to_quit(edit state) }
     }
-    :confirm_quit => {
-      if ui.is_pressed(:char('y')) { ui.quit() }
-      if ui.is_pressed(:char('n')) or ui.is_pressed(:escape) { state.page = :game }
-    }
+    :confirm_quit => take_answer(edit state)
   }
 }
 
 fn is_go_pressed() -> Bool { ui.is_pressed(:enter) or ui.is_pressed(:char(' ')) }
 
-// The q key is next to gate a's, so a season that's under way isn't lost to one slip.
+// The q key is next to gate a's, so play that isn't saved isn't lost to one slip.
 fn ask_to_quit(edit state: State) {
   game = state.app.game
-  if game.moves.is_empty() or game.stage() is :harvest {
-    ui.quit()
-  } else {
-    state.page = :confirm_quit
+  would_lose_play = match state.file {
+    some(file) => not file.is_saved
+    none => not game.moves.is_empty() and game.stage() is not :harvest
   }
+
+  if would_lose_play { state.page = :confirm_quit } else { ui.quit() }
+}
+
+fn take_answer(edit state: State) {
+  if ui.is_pressed(:char('y')) { ui.quit() }
+  if ui.is_pressed(:char('n')) or ui.is_pressed(:escape) { state.page = :game }
 }
 
 fn play(edit app: App) {
@@ -106,7 +130,10 @@ fn draw_centered(edit frame: Frame, state: State) {
     board.draw(edit page, state.app)
   }
 
-  if state.page is :confirm_quit {
+  if state.is_unsaved_match() {
+    row = if state.page is :help { help.spare_row } else { paint.spare_row }
+    page.put(0, row, " {warning(state)} ", paint.alarm)
+  } else if state.page is :confirm_quit {
     page.put(1, paint.message_row, "Give up this season?".pad_end(paint.columns), paint.changed)
   }
 
@@ -117,6 +144,11 @@ fn draw_centered(edit frame: Frame, state: State) {
   top = max(frame.rows - paint.rows, 0) / 2
   frame = paint.blank((frame.columns, frame.rows))
   frame.put_frame(left, top, page)
+}
+
+fn warning(state: State) -> Text {
+  question = if state.page is :confirm_quit { " Quit anyway?" } else { "" }
+  "The match isn't saved.{question}"
 }
 
 fn keys(state: State) -> List<(Text, Text)> {

@@ -1,8 +1,12 @@
 // A Session runs the view with no terminal. You move first in valley 2, and Osk does in valley 3.
+import system { FakeDisk }
 import ./field { Farmer, Harvests, no_sacks }
 import ./game { Game, turn_order }
+import ./match_file
 import ./samples { match_after }
 import ./screens { GateShown, Screen }
+
+with Fs, Disk, FileInfo, FileControl = FakeDisk.new()
 
 type Sitting { state: State, session: ui.Session }
 
@@ -165,6 +169,7 @@ test "the rules fit on their page, and the game waits while they're shown" {
   var sitting = sit_down(3)
   rules = sitting.press("?")
   expect rules.contains("it all drains.") and rules.contains("whoever is ahead.")
+  expect rules.contains("--match FILE") and rules.contains("so you can stop any time.")
   expect sitting.wait(3s) == rules and sitting.state.app.game.moves.is_empty()
   expect sitting.press(escape) == sit_down(3).screen()
 }
@@ -536,4 +541,91 @@ test "the third harvest names the match's winners, and then r and n start anothe
 
   Random.below.answer_next(40)
   expect sit_down_to(finished).press("n") == sit_down_to(App.new(41, is_match: true)).screen()
+}
+
+// Starts or resumes the match in the test's file, and leaves the page of rules.
+fn sit_down_to_file(valley_number: u64? = none) -> Sitting {
+  (app, file) = match_file.open("match", valley_number)
+  var sitting = Sitting { state: State { app, file }, session: ui.Session.new((80, 24)) }
+  expect sitting.screen().contains("Turns at the Sluice")
+  _ = sitting.press("\r")
+  sitting
+}
+
+test "the steps that come by the clock are saved too" {
+  var sitting = sit_down_to_file(2)
+  _ = sitting.press("a\r")
+  for time in [thinking_time, thinking_time, 1600ms] {
+    before = sitting.screen()
+    expect sitting.wait(time) != before and sit_down_to_file().screen() == sitting.screen()
+  }
+
+  expect sitting.screen().contains("Release 2/12")
+}
+
+test "a harvest page comes back as it was, and a new season or match is saved" {
+  var sitting = sit_down_to_file(35)
+  for key in ["n", "n", each("n", "r")] {
+    page = sitting.finish('a', 'b')
+    expect sit_down_to_file().screen() == page
+    expect sitting.press(key).contains("Release 1/12")
+    expect sit_down_to_file().screen() == sitting.screen()
+  }
+
+  expect sitting.screen().contains("Season 1/3")
+}
+
+// Goes to the board, the rules, a harvest page or a window that's too small, with some play made.
+fn Sitting.go_to(edit self, place: Str) {
+  _ = @press("a\r")
+  match place {
+    "rules" => _ = @press("?")
+    "harvest" => _ = @finish('a', 'b')
+    "small" => @session.resize((40, 10))
+    else => {}
+  }
+}
+
+const places: List<Text> = ["board", "rules", "harvest", "small"]
+
+test "q quits a saved match without asking" {
+  var sitting = sit_down_to_file(2)
+  sitting.go_to(each(places))
+  expect not sitting.screen().contains("isn't saved")
+  _ = sitting.press("q")
+  expect sitting.session.has_quit()
+}
+
+test "a match that isn't saved says so, and q asks first, wherever it's pressed" {
+  var sitting = sit_down_to_file(2)
+  Fs.free_bytes = 0
+  sitting.go_to(each(places))
+  expect sitting.screen().contains("The match isn't saved.")
+  expect sitting.press("yq").contains("The match isn't saved. Quit anyway?")
+  expect sitting.press("q").contains("Quit anyway?")
+
+  after = sitting.press(each("n", escape))
+  expect after.contains("The match isn't saved.") and not after.contains("Quit anyway?")
+  expect not sitting.session.has_quit()
+  _ = sitting.press("qy")
+  expect sitting.session.has_quit()
+}
+
+test "the warning hides nothing on any page" {
+  place = each("board", "rules", "harvest")
+  var saved = sit_down_to(App.new(2, is_match: true)), unsaved = sit_down_to_file(2)
+  Fs.free_bytes = 0
+  saved.go_to(place)
+  unsaved.go_to(place)
+  expect unsaved.screen().replace(" The match isn't saved.", "") == saved.screen()
+}
+
+test "the warning goes when a save succeeds" {
+  var sitting = sit_down_to_file(2)
+  Fs.free_bytes = 0
+  expect sitting.press("a\r").contains("isn't saved")
+  Fs.free_bytes = 1_000_000
+  expect not sitting.press(" ").contains("isn't saved")
+  _ = sitting.press("q")
+  expect sitting.session.has_quit() and sit_down_to_file().state.app.game.moves.size == 2
 }
