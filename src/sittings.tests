@@ -1,9 +1,130 @@
 // These tests run the real main on a simulated machine, where it can be stopped and started again.
-import server/scenarios { run_command }
+import extra/tui
+import server/scenarios { HostProcess, power_loss, read_file, run_command, start_command, wait }
 import ./main
 
+fn on_a_machine(story: fn()) { scenarios.run(main.main, autostart: false, story) }
+
+fn screen(game: HostProcess) -> Text {
+  var pane = tui.Pane.new(80, 24, 0)
+  _ = pane.push(game.terminal_output().bytes)
+  pane.frame(0).text()
+}
+
+// Types each key and waits for the screen to answer, which it doesn't until any save is over.
+fn press(game: HostProcess, keys: Str) -> Text {
+  for key in keys.chars {
+    drawn = game.terminal_output().size
+    game.type_text("{key}")
+    for _ in 0..100 {
+      if game.terminal_output().size == drawn { wait(10ms) }
+    }
+  }
+
+  screen(game)
+}
+
+// Starts the program, and leaves the page of rules.
+fn sit_down(arguments: Str) -> HostProcess {
+  game = start_command(arguments, has_terminal: true)
+  wait(1s)
+  _ = press(game, "\r")
+  game
+}
+
+// Returns the first screen after the rules, and quits.
+fn resumed_screen(arguments: Str) -> Text {
+  game = sit_down(arguments)
+  page = screen(game)
+  game.type_text("q")
+  expect game.wait_for_exit(1s) == 0
+  page
+}
+
 test "the usage mentions --match" with scenarios {
-  scenarios.run(main.main, autostart: false, () => {
-    expect run_command("--help").stdout.contains("--match FILE")
+  on_a_machine(() => { expect run_command("--help").stdout.contains("--match FILE") })
+}
+
+test "a release that's killed runs again from its start, and counts once" with scenarios {
+  on_a_machine(() => {
+    game = sit_down("--match saved 2")
+    start = press(game, "a\r  ")
+    wait(700ms)
+    expect screen(game).contains("23 units run down") and screen(game).contains("║")
+    game.signal(each(:kill, :term, :hup))
+    expect game.wait_for_exit(6s) is not none
+
+    again = sit_down("--match saved")
+    expect screen(again) == start
+    wait(2s)
+    lines = screen(again).lines().map(line => line.words().list().join(" "))
+    expect lines[0].contains("Release 2/12") and lines[3].starts_with("(a)×")
+    expect lines[15].starts_with("3 ")
+    expect lines[19].starts_with("» Mara 8 ") and lines[21].starts_with("You 7 ")
+    expect lines[20].starts_with("Osk 5 ")
+      and lines[20].ends_with("opened a You +4 Mara +6 Osk +38")
+    expect lines[22].starts_with("Mara closes e.")
+  })
+}
+
+// In valley 3, Osk's move, yours, Mara's and the release. The game then waits for you.
+const first_round: List<Text> = [" ", "c\r", " ", " "]
+
+test "whatever fails, a match resumes with all that was shown as saved" with scenarios {
+  set_time_limit(120s)
+  on_a_machine(() => {
+    calm = sit_down("--match calm 3")
+    pages = [screen(calm)] + first_round.map(keys => press(calm, keys))
+    calm.signal(:kill)
+    expect Set.of(pages).size == 5 and pages[4].contains("Release 2/12")
+
+    shown_as_saved = simulate(() => {
+      game = sit_down("--match saved 3")
+      var latest = pages.find(screen(game))
+      for keys in first_round { latest = pages.find(press(game, keys)) else latest }
+      game.signal(:kill)
+      latest
+    })
+
+    power_loss()
+    expect shown_as_saved is none or read_file("saved") is not none
+    again = sit_down("--match saved 3")
+    step = pages.find(screen(again)) else panic("it resumed as {screen(again)}")
+    expect step >= (shown_as_saved else 0)
+
+    // The same moves give the same result.
+    for keys in first_round[step..] { _ = press(again, keys) }
+    expect screen(again) == pages[first_round.size]
+  })
+}
+
+test "with two games on one file, the last save wins" with scenarios {
+  on_a_machine(() => {
+    one = sit_down("--match saved 2")
+    other = sit_down("--match saved")
+    _ = press(one, "a\r  ")
+    last = press(other, "b\r")
+
+    // Quitting isn't a save.
+    _ = press(other, "q")
+    _ = press(one, "q")
+    expect resumed_screen("--match saved") == last
+  })
+}
+
+test "two games that save at once leave one of their matches, whole" with scenarios {
+  set_time_limit(120s)
+  on_a_machine(() => {
+    games = [sit_down("--match saved 2"), sit_down("--match saved")]
+    simulate(only: [], () => {
+      games[0].type_text("a\r")
+      games[1].type_text("b\r")
+      wait(1s)
+    })
+
+    pages = games.map(game => screen(game))
+    for game in games { game.signal(:kill) }
+    expect pages[0] != pages[1] and pages.has(resumed_screen("--match saved"))
+    expect not pages.any(page => page.contains("isn't saved"))
   })
 }
