@@ -1,0 +1,111 @@
+#!/usr/bin/env python3
+"""Plays matches through the built program, PROGRAM, on a real terminal and a real disk."""
+import fcntl, os, pty, re, select, shutil, struct, subprocess, termios
+
+PROGRAM = os.environ["PROGRAM"]
+
+
+class Sitting:
+    """Starts the program, and leaves the page of rules."""
+
+    def __init__(self, *arguments):
+        self.terminal, its_end = pty.openpty()
+        fcntl.ioctl(its_end, termios.TIOCSWINSZ, struct.pack("4H", 24, 80, 0, 0))
+        self.process = subprocess.Popen(
+            [PROGRAM, *arguments], stdin=its_end, stdout=its_end, stderr=its_end,
+            env={**os.environ, "TERM": "xterm", "LANG": "C.UTF-8"})
+        os.close(its_end)
+        self.output = b""
+        self.wait_for("Turns at the Sluice")
+        self.press("\r", "? rules")
+
+    def screen(self):
+        """Returns the last whole frame, with single spaces between its words."""
+        frames = self.output.rpartition(b"\x1b[?2026l")[0].decode()
+        cells, row, column = {}, 1, 1
+        for numbers, command, char in re.findall(r"\x1b\[([^A-Za-z]*)([A-Za-z])|(.)", frames):
+            if char:
+                cells[row, column] = char
+                column += 1
+            elif command == "H":
+                row, column = map(int, numbers.split(";"))
+        lines = ("".join(cells.get((y, x), " ") for x in range(1, 81)) for y in range(1, 25))
+        return "\n".join(" ".join(line.split()) for line in lines)
+
+    def wait_until(self, is_ready):
+        while not is_ready(self.screen()):
+            assert select.select([self.terminal], [], [], 10)[0], self.screen()
+            self.output += os.read(self.terminal, 65536)
+
+    def wait_for(self, text):
+        self.wait_until(lambda screen: text in screen)
+
+    def press(self, keys, expected):
+        os.write(self.terminal, keys.encode())
+        self.wait_for(expected)
+
+    def quit(self):
+        os.write(self.terminal, b"q")
+        assert self.process.wait(10) == 0
+        os.close(self.terminal)
+
+    def kill(self):
+        self.process.kill()
+        self.process.wait()
+        os.close(self.terminal)
+
+
+def table(screen):
+    return screen.split("\n")[18:22]
+
+
+def kill_after_every_step():
+    game = Sitting("--match", "plain", "2")
+    while "the match" not in (before := game.screen()):
+        if "next season" in before:
+            keys = b"n"
+        elif "Your turn" in before:
+            keys = b"b\r" if re.search("a.×", before) else b"a\r"
+        else:
+            keys = b" "
+
+        # A step is done when the mark for whose turn it is moves, or comes, or goes.
+        turn = [line.startswith("»") for line in table(before)]
+        os.write(game.terminal, keys)
+        game.wait_until(lambda screen: [line.startswith("»") for line in table(screen)] != turn
+                        or ("harvest is in" in screen) != ("harvest is in" in before))
+        game.kill()
+        game = Sitting("--match", "plain")
+
+    game.wait_for("Mara wins the match, with 101 sacks.")
+    game.wait_for("You 13 14 15 42\nMara 17 38 46 101\nOsk 29 27 20 76")
+    game.quit()
+
+
+def lose_the_folder_for_a_move():
+    os.mkdir("saves")
+    game = Sitting("--match", "saves/match", "2")
+    shutil.rmtree("saves")
+    game.press("a\rq", "The match isn't saved. Quit anyway?")
+
+    os.mkdir("saves")
+    game.press("n ", "opened d")
+    assert "isn't saved" not in game.screen()
+    game.quit()
+
+    game = Sitting("--match", "saves/match")
+    assert "closed a" in game.screen() and "opened d" in game.screen()
+    game.quit()
+
+
+def refuse_what_is_no_match():
+    os.mkfifo("pipe")
+    for name in ["pipe", "nowhere/match"]:
+        run = subprocess.run([PROGRAM, "--match", name], capture_output=True, text=True, timeout=10)
+        assert (run.returncode, run.stdout, run.stderr.count("\n")) == (1, "", 1), run
+        assert name in run.stderr
+
+
+kill_after_every_step()
+lose_the_folder_for_a_move()
+refuse_what_is_no_match()
