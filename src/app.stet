@@ -98,6 +98,14 @@ spec fn is_fresh(game: Game, valley: Valley) -> Bool {
 // Returns the seasons so far, ending with the one that's being played.
 pub fn App.seasons(self) -> List<Game> { @earlier_seasons + [@game] }
 
+// Once the third season has begun, nobody has opened twice, and nobody has been left out.
+pub proof fn each_farmer_opens_one_season(app: App) {
+  require app.earlier_seasons.size == 2
+  claim every farmer: Farmer {
+    app.seasons().count(season => season.first_mover == farmer) == 1
+  }
+}
+
 pub fn App.season_number(self) -> Int { @earlier_seasons.size + 1 }
 
 pub fn App.is_between_seasons(self) -> Bool {

@@ -44,6 +44,15 @@ fn read_if_there(path: Path) -> List<u8>? {
 // Saves the match if there has been a move, a release or a new season since the last try. A save
 // replaces the whole file or none of it.
 pub fn MatchFile.keep_up(edit self, app: App) {
+  // New play only counts as saved once it has been written, and a warning stays until then.
+  claim if @is_saved and (SavedMatch.of(app) != old @latest or not old @is_saved) {
+    io.save returned _
+  }
+
+  claim before io.save(path, contents, is_durable) {
+    identical(path, old @path) and contents == SavedMatch.of(app).encode().bytes and is_durable
+  }
+
   now = SavedMatch.of(app)
   if now == @latest { return }
   @latest = now

@@ -17,14 +17,23 @@ pub table Flaw | reason: LogLine {
   illegal_play | "it holds play that the rules don't allow"
 }
 
+spec fn SavedSeason.records(self, game: Game) -> Bool {
+  @releases == game.round
+    and @gates.size == game.moves.size
+    and every turn, move in game.moves { @gates[turn] == move.gate }
+}
+
 fn SavedSeason.of(game: Game) -> SavedSeason {
-  claim result.releases == game.round and result.gates.size == game.moves.size
-  claim every turn, move in game.moves { result.gates[turn] == move.gate }
+  claim result.records(game)
 
   SavedSeason { gates: game.moves.map(move => move.gate), releases: game.round }
 }
 
 pub fn SavedMatch.of(app: App) -> SavedMatch {
+  claim result.valley == app.valley_number and result.seasons.size == app.earlier_seasons.size + 1
+  claim every number, game in app.earlier_seasons { result.seasons[number].records(game) }
+  claim result.seasons[app.earlier_seasons.size].records(app.game)
+
   SavedMatch { valley: app.valley_number, seasons: app.seasons().map(game => SavedSeason.of(game)) }
 }
 
@@ -34,6 +43,10 @@ pub fn SavedMatch.encode(self) -> Text { json.encode(self) }
 pub fn SavedMatch.decode(contents: [u8]) -> SavedMatch {
   if contents.is_empty() { fail Flaw.empty }
   json.decode_saved<SavedMatch>(contents) catch _ { fail Flaw.not_a_match }
+}
+
+pub proof fn a_save_reads_back(saved: SavedMatch) {
+  claim SavedMatch.decode(saved.encode().bytes) returns read_back and read_back == saved
 }
 
 pub fn SavedMatch.resume(self) -> App {
