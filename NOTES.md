@@ -51,6 +51,7 @@
 - FILE is refused if it can't be read or first written, isn't a whole saved match, holds play that
   the rules don't allow, or isn't for the valley that was given. That's one line on standard error
   and exit code 1, and FILE stays as it was.
+- A pipe, a device, a folder or a file of over a megabyte isn't a saved match, and isn't read.
 - A saved move of Mara's or Osk's that they wouldn't have chosen is play that the rules don't allow.
   So a change to their scores, or to the valley that a number gives, has to allow for saved matches.
 - If a later save fails, FILE keeps the last good one and play goes on. Until one succeeds, every
