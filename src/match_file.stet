@@ -15,7 +15,8 @@ pub data OtherValley { saved: u64, given: u64 }
 // Resumes the match in a file. If there's no such file, it starts one and saves it there.
 pub fn open(path: Path, valley_number: u64?) -> (App, MatchFile) {
   // Only a file that's missing is written, so one that's refused stays as it was.
-  claim before io.save(_, _, _) { read_if_there returned none }
+  claim before io.save(_, _, _) { io.stat returned none }
+  claim if succeeds { result.1.latest == SavedMatch.of(result.0) }
 
   contents = read_if_there(path) else {
     app = App.new(valley_number else random_valley(), is_match: true)
@@ -44,6 +45,8 @@ fn read_if_there(path: Path) -> List<u8>? {
 // Saves the match if there has been a move, a release or a new season since the last try. A save
 // replaces the whole file or none of it.
 pub fn MatchFile.keep_up(edit self, app: App) {
+  claim @latest == SavedMatch.of(app)
+
   // New play only counts as saved once it has been written, and a warning stays until then.
   claim if @is_saved and (SavedMatch.of(app) != old @latest or not old @is_saved) {
     io.save returned _
