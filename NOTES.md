@@ -1,10 +1,10 @@
 # Notes
 
 ## Open questions
-- Should a failed save be tried again by itself? Here it's only tried at the next move, release or
-  new season. So if the match's very last save fails, the match resumes from the one before.
-- Should a saved match that can be read but not written be refused? Here only a new FILE has to be
-  written at the start, so that match opens, and its first move brings the warning.
+- What should `--gentle` do with a FILE whose match has the usual rivals? Changing them halfway would
+  break rule 8, so here it's refused, as another valley's match is, even if that match is over.
+- Should a gentle match need `--gentle` again to resume? Here it doesn't, as it doesn't need its
+  valley's number again. So the match in a FILE, and each that n or r starts there, keeps its rivals.
 
 ## Rules that must always hold
 1. No water is lost or invented. Every unit that's released ends in a field or the drain.
@@ -13,11 +13,13 @@
 3. Nobody reverses the move just made, and there's always another gate to move.
 4. Each farmer moves exactly one gate before each of the twelve releases, and the order rotates.
 5. Too much water costs a crop as much as too little.
-6. A computer farmer plays by my rules, and picks its gate by the effect on all three harvests.
+6. Gentle or not, a computer farmer plays by my rules, and picks its gate by the effect on all three
+   harvests.
 7. What the screen says a gate will do is what it does.
 8. Stopping never changes a match. However the program ends, even if it's killed while saving, the
    match resumes with nothing lost that was shown as saved, and the same moves give the same result.
 9. Each farmer opens exactly one season of a match, and each season's sacks count exactly once.
+10. The usual rivals play move for move as they did before there were gentle ones.
 
 ## Other rules
 - A field's want is for the whole season.
@@ -36,6 +38,10 @@
 - A computer farmer looks one move ahead, at the outlook, or in a match at the match outlook. Mara
   scores 5 for each sack of her own and -1 for each rival's. Osk scores 4 for his own, -2 for the
   stronger rival's and -1 for the weaker's. Of equal gates, they take the earliest letter.
+- With `--gentle`, Mara and Osk instead each score 5 for a sack of their own and +1 for a sack of
+  either other farmer's. Whatever n or r starts after a gentle game's harvest is gentle too.
+- A gentle game's board and harvest pages say "Gentle rivals", and its page of rules describes them.
+  Any other game's page of rules describes the usual rivals, and mentions `--gentle`.
 - The game pauses while the rules are shown, while it asks whether to quit, and in a window that's
   too small.
 - A single season isn't saved. There q asks first only while it's under way, and not in a window
@@ -48,11 +54,14 @@
 - Every move, release and new season of a match is saved before it's shown as done, so q doesn't ask.
 - A match resumes behind the page of rules, just as it was, except that the player's tried gate is
   let go and a release that was running starts again.
+- A match is saved with its rivals, and resumes with them. A FILE that names none has the usual ones.
 - FILE is refused if it can't be read or first written, isn't a whole saved match, holds play that
-  the rules don't allow, or isn't for the valley that was given. That's one line on standard error
-  and exit code 1, and FILE stays as it was.
+  the rules don't allow, isn't for the valley that was given, or has the usual rivals when `--gentle`
+  was given. That's one line on standard error and exit code 1, and FILE stays as it was.
+- A saved match that can be read but not written opens, and warns when a save fails.
 - A pipe, a device, a folder or a file of over a megabyte isn't a saved match, and isn't read.
 - A saved move of Mara's or Osk's that they wouldn't have chosen is play that the rules don't allow.
   So a change to their scores, or to the valley that a number gives, has to allow for saved matches.
 - If a later save fails, FILE keeps the last good one and play goes on. Until one succeeds, every
   page says that the match isn't saved and q asks first, even in a window that's too small.
+- A failed save is only tried again at the next move, release or new season.
