@@ -1,3 +1,4 @@
+import ./canal_map { letter }
 import ./samples { match_after, take_step }
 
 fn totals(app: App) -> Harvests { app.with_banked(app.game.harvests()) }
@@ -44,4 +45,29 @@ test "equal totals share the match" {
   app = match_after(35, seasons: 3)
   expect app.game.harvests().sacks == [9, 57, 54]
   expect totals(app).sacks == [19, 156, 156] and totals(app).leaders() == [:mara, :osk]
+}
+
+// The gates that are moved in each season of a match that's played plainly.
+fn gates_moved(valley_number: u64) -> List<Text> {
+  seasons = match_after(valley_number, seasons: 3).seasons()
+  seasons.map(season => season.moves.map(move => "{letter(move.gate)}").join(""))
+}
+
+// These were recorded before there were gentle rivals. Saved matches depend on them.
+test "the usual rivals play move for move as they always have" {
+  expect gates_moved(1) == [
+    "ababgeijaiaeaigmcaeacacmenacakaniaja",
+    "amdacamafacncabfabankacajacaenoeabae",
+    "geagagaijaiagacacncabcajaebkeamaeanc",
+  ]
+  expect gates_moved(3) == [
+    "ababganmadamaeboaboaoadonbamabambada",
+    "akdnmaiamaejgfaiaiaimbabeabaehadadad",
+    "gbabadanmnabnabamjagamajamdajakajagh",
+  ]
+  expect gates_moved(14) == [
+    "ihalabaidedadadababdahahabfbhaoaoahj",
+    "nanabdfdababababdaoaoanjabajabanbgab",
+    "adeglananabdfdaoaoabfmabhadahbgdajaf",
+  ]
 }
