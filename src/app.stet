@@ -1,6 +1,6 @@
 // A season or a match in progress, and what the player can do to it. This module knows nothing
 // about keys or the screen.
-import ./computer { choose_gate, temper_of }
+import ./computer { Rivals, choose_gate, temper_of }
 import ./field { Farmer, Harvests, no_sacks }
 import ./game { Game, Move, turn_order }
 import ./generator { generate }
@@ -32,6 +32,7 @@ pub type App {
   pub readonly valley_number: u64,
   pub readonly valley: Valley,
   pub readonly is_match: Bool,
+  pub readonly rivals: Rivals,
   pub readonly earlier_seasons: List<Game> = [],
   pub readonly game: Game,
   pub readonly selected: Size? = none,
@@ -40,7 +41,7 @@ pub type App {
 }
   // On its turn, a computer farmer's hand is on the gate that its own temper chose, whatever the
   // player does.
-  claim if @game.stage() is :turn(farmer) and temper_of(farmer) is some(temper) {
+  claim if @game.stage() is :turn(farmer) and temper_of(farmer, @rivals) is some(temper) {
     @selected is some(gate)
       and if choose_gate(@game, farmer, temper, total_sacks(@earlier_seasons)) returns chosen {
         gate == chosen
@@ -58,7 +59,8 @@ pub type App {
 
   claim @game.first_mover == turn_order(@valley.first_mover, 0)[@earlier_seasons.size]
 
-  // The valley never changes, and only the start of a season banks anything.
+  // The valley and the rivals never change, and only the start of a season banks anything.
+  claim every method { @rivals == old @rivals }
   claim every method {
     @valley_number == old @valley_number and @valley == old @valley and @is_match == old @is_match
   }
@@ -75,14 +77,17 @@ pub type App {
 // Any number makes a valley, but these are short enough to remember.
 pub fn random_valley() -> u64 { u64(1 + Random.below(99_999)) }
 
-pub fn App.new(valley_number: u64, is_match: Bool = false) -> App {
+pub fn App.new(valley_number: u64, is_match: Bool = false, rivals: Rivals = :usual) -> App {
   claim result.valley_number == valley_number and result.valley == generate(valley_number)
-  claim result.is_match == is_match and result.earlier_seasons.is_empty()
+  claim result.is_match == is_match
+    and result.rivals == rivals
+    and result.earlier_seasons.is_empty()
   claim is_fresh(result.game, result.valley)
 
   valley = generate(valley_number)
   game = Game.new(valley)
-  App { valley_number, valley, is_match, selected: computers_choice(game, no_sacks), game }
+  selected = computers_choice(game, rivals, no_sacks)
+  App { valley_number, valley, is_match, rivals, game, selected }
 }
 
 // Whether a season is at its start: the valley's own gates and releases, no moves, and no water.
@@ -122,7 +127,7 @@ pub fn App.start_next_season(edit self) {
   first_mover = turn_order(@valley.first_mover, 0)[@earlier_seasons.size + 1]
   @earlier_seasons.push(replace(edit @game, Game.new(Valley { ..@valley, first_mover })))
   @last_moves.clear()
-  @selected = computers_choice(@game, total_sacks(@earlier_seasons))
+  @selected = computers_choice(@game, @rivals, total_sacks(@earlier_seasons))
 }
 
 // Adds the banked sacks to an outlook or a harvest of this season.
@@ -217,7 +222,7 @@ pub fn App.proceed(edit self) {
   }
 
   @release_step = 0
-  @selected = computers_choice(@game, total_sacks(@earlier_seasons))
+  @selected = computers_choice(@game, @rivals, total_sacks(@earlier_seasons))
 }
 
 pub fn App.advance_water(edit self) {
@@ -229,7 +234,7 @@ pub fn App.advance_water(edit self) {
 }
 
 // Returns none unless it's a computer farmer's turn.
-fn computers_choice(game: Game, banked: Harvests) -> Size? {
+fn computers_choice(game: Game, rivals: Rivals, banked: Harvests) -> Size? {
   :turn(farmer) = game.stage() else return none
-  choose_gate(game, farmer, try temper_of(farmer), banked)
+  choose_gate(game, farmer, try temper_of(farmer, rivals), banked)
 }

@@ -47,6 +47,39 @@ test "equal totals share the match" {
   expect totals(app).sacks == [19, 156, 156] and totals(app).leaders() == [:mara, :osk]
 }
 
+test "in valley 1, gentle Osk closes g where the usual one closes a" {
+  (rivals, gate, outlook) = each((Rivals.gentle, 6, [25, 51, 40]), (Rivals.usual, 0, [0, 22, 39]))
+  var app = App.new(1, rivals: rivals)
+  expect app.game.outlook().sacks == [29, 33, 30]
+  app.proceed()
+  expect app.game.moves == [Move { farmer: :osk, gate }] and not app.game.canal.gates[gate].is_open
+  expect app.game.outlook().sacks == outlook
+}
+
+test "in valley 14, gentle Mara closes d and gentle Osk closes e" {
+  var app = App.new(14, rivals: :gentle)
+  for move in [Move { farmer: :mara, gate: 3 }, Move { farmer: :osk, gate: 4 }] {
+    app.proceed()
+    expect app.game.moves.last() == move and not app.game.canal.gates[move.gate].is_open
+    expect app.game.outlook().sacks == [31, 38, 38]
+  }
+}
+
+test "gentle rivals stay gentle through a match" {
+  app = match_after(2, seasons: 3, rivals: :gentle)
+  expect app.seasons().map(season => season.harvests().sacks)
+    == [[51, 64, 54], [47, 58, 51], [47, 60, 43]]
+  expect totals(app).sacks == [145, 182, 148] and totals(app).leaders() == [:mara]
+
+  for (number, farmer, opened, gate) in [(1, Farmer.mara, true, 3), (2, Farmer.osk, false, 7)] {
+    var season = match_after(2, seasons: number, rivals: :gentle)
+    season.start_next_season()
+    season.proceed()
+    expect season.game.moves == [Move { farmer, gate }]
+    expect season.game.canal.gates[gate].is_open == opened
+  }
+}
+
 // The gates that are moved in each season of a match that's played plainly.
 fn gates_moved(valley_number: u64) -> List<Text> {
   seasons = match_after(valley_number, seasons: 3).seasons()

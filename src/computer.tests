@@ -4,7 +4,7 @@ import ./samples { one_junction }
 
 // With all four gates open each field ends with 36 units. Closing one gate gives the others 48.
 fn opening_move(wants: [Size; 3], farmer: Farmer) -> Size {
-  temper = temper_of(farmer) else panic("that isn't a computer farmer")
+  temper = temper_of(farmer, :usual) else panic("that isn't a computer farmer")
   choose_gate(Game.new(one_junction(wants, farmer)), farmer, temper)
 }
 
@@ -38,12 +38,26 @@ test "a computer farmer can't reverse the move just made, however much it hurt" 
   expect choose_gate(game, :mara, :steady) == 1
 }
 
+test "gentle Mara takes the earlier of two equal gates, and gentle Osk can't reverse her" {
+  var game = Game.new(generate(14))
+  expect [3, 4].map(gate => Temper.gentle.appeal(:mara, game.outlook_after(gate))) == [259, 259]
+  expect choose_gate(game, :mara, :gentle) == 3
+
+  game.move_gate(3)
+  scores = List.filled_by(game.canal.gates.size, gate => {
+    Temper.gentle.appeal(:osk, game.outlook_after(gate))
+  })
+
+  expect scores[3] == 263 and scores.max() == 263
+  expect choose_gate(game, :osk, :gentle) == 4
+}
+
 // Plays a season in which your gates are chosen with this temper, or else at random.
 fn season(number: u64, your_temper: Temper?) -> Game {
   var game = Game.new(generate(number)), rng = random.new(number)
   loop {
     match game.stage() {
-      :turn(farmer) => if (temper_of(farmer) else your_temper) is some(temper) {
+      :turn(farmer) => if (temper_of(farmer, :usual) else your_temper) is some(temper) {
         game.move_gate(choose_gate(game, farmer, temper))
       } else {
         game.move_gate(rng.below(game.canal.gates.size)) catch :reverses_last_move {}

@@ -1,6 +1,7 @@
 // Helpers that several modules' tests share.
 import ./app { App }
 import ./canal { Canal, Gate }
+import ./computer { Rivals }
 import ./field { Farmer, Field }
 import ./valley { Valley }
 
@@ -23,8 +24,8 @@ pub fn take_step(edit app: App, wanted: Size = 0) {
 }
 
 // Plays plainly until this many seasons of a match have been harvested.
-pub fn match_after(valley_number: u64, seasons: Size) -> App {
-  var app = App.new(valley_number, is_match: true)
+pub fn match_after(valley_number: u64, seasons: Size, rivals: Rivals = :usual) -> App {
+  var app = App.new(valley_number, is_match: true, rivals: rivals)
   while app.seasons().count(season => season.stage() is :harvest) < seasons { take_step(edit app) }
   app
 }
