@@ -2,13 +2,18 @@
 // so no file can give gates, water or sacks that play couldn't have reached.
 import json { Json }
 import ./app { App }
+import ./computer { Rivals }
 import ./game { Game }
 
 // The gates that were moved, in order, and the number of releases that have soaked in.
 pub data SavedSeason { gates: List<Size>, releases: Size }
-pub data SavedMatch { valley: u64, seasons: List<SavedSeason> }
+pub data SavedMatch { valley: u64, rivals: Rivals = :usual, seasons: List<SavedSeason> }
 
-pub SavedMatch is Json { is_saved = true }
+// The usual rivals aren't named, so their matches are saved as they were before there were others.
+pub SavedMatch is Json {
+  is_saved = true
+  omits_defaults = true
+}
 
 pub table Flaw | reason: LogLine {
   not_a_file   | "it isn't a plain file"
@@ -31,10 +36,12 @@ fn SavedSeason.of(game: Game) -> SavedSeason {
 
 pub fn SavedMatch.of(app: App) -> SavedMatch {
   claim result.valley == app.valley_number and result.seasons.size == app.earlier_seasons.size + 1
+  claim result.rivals == app.rivals
   claim every number, game in app.earlier_seasons { result.seasons[number].records(game) }
   claim result.seasons[app.earlier_seasons.size].records(app.game)
 
-  SavedMatch { valley: app.valley_number, seasons: app.seasons().map(game => SavedSeason.of(game)) }
+  seasons = app.seasons().map(game => SavedSeason.of(game))
+  SavedMatch { valley: app.valley_number, rivals: app.rivals, seasons }
 }
 
 // There's no newline at the end, so a file that has lost even one byte is refused.
@@ -53,7 +60,7 @@ pub fn SavedMatch.resume(self) -> App {
   // Nothing that was saved is dropped, and nothing is played that wasn't saved.
   claim if succeeds { result.is_match and SavedMatch.of(result) == self }
 
-  var app = App.new(@valley, is_match: true)
+  var app = App.new(@valley, is_match: true, rivals: @rivals)
   for number, season in @seasons {
     if number > 0 and app.is_between_seasons() { app.start_next_season() }
     replay(edit app, season)

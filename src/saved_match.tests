@@ -9,21 +9,31 @@ test "a match is saved as its play so far, which later versions have to read too
   expect SavedMatch.of(app).encode() == text and resume_text(text) == app
 }
 
+test "a gentle match is saved with its rivals" {
+  var app = App.new(14, is_match: true, rivals: :gentle)
+  for _ in 0..2 { take_step(edit app) }
+  text = `{"valley":14,"rivals":"gentle","seasons":[{"gates":[3,4],"releases":0}]}`
+  expect SavedMatch.of(app).encode() == text and resume_text(text) == app
+}
+
 test "stopping at any step of any match changes nothing" (
   valley_number: u64,
   choices: [u8; 36],
   stop_after: u8,
 ) {
-  var app = App.new(valley_number, is_match: true)
+  for rivals in Rivals.all {
+    var app = App.new(valley_number, is_match: true, rivals: rivals)
 
-  // A match is 108 moves, 36 releases and 2 new seasons.
-  for step in 0..Int(stop_after) % 147 { take_step(edit app, Int(choices[step / 4 % 36])) }
-  expect resume_text(SavedMatch.of(app).encode()) == app
+    // A match is 108 moves, 36 releases and 2 new seasons.
+    for step in 0..Int(stop_after) % 147 { take_step(edit app, Int(choices[step / 4 % 36])) }
+    expect resume_text(SavedMatch.of(app).encode()) == app
+  }
 }
 
 test "a match that's resumed after every step ends as one that never stopped" {
   set_time_limit(120s)
-  var app = App.new(2, is_match: true)
+  rivals = each(Rivals.all)
+  var app = App.new(2, is_match: true, rivals: rivals)
   for _ in 0..146 {
     take_step(edit app)
     resumed = resume_text(SavedMatch.of(app).encode())
@@ -31,7 +41,7 @@ test "a match that's resumed after every step ends as one that never stopped" {
     app = resumed
   }
 
-  expect app == match_after(2, seasons: 3)
+  expect app == match_after(2, seasons: 3, rivals: rivals)
 }
 
 test "a tried gate is let go, and a release that was running starts again" {
@@ -59,6 +69,7 @@ test "a file that isn't a saved match is refused" {
     `{"valley":-2,"seasons":[{"gates":[],"releases":0}]}`,
     `{"valley":2,"seasons":[{"gates":[-1],"releases":0}]}`,
     `{"valley":2,"seasons":[{"gates":[],"releases":0}],"banked":99}`,
+    `{"valley":2,"rivals":"fierce","seasons":[{"gates":[],"releases":0}]}`,
     `{"valley":2,"seasons":[{"gates":[],"releases":0}]}hello`,
   )
 
@@ -82,6 +93,16 @@ test "play that the rules don't allow is refused" {
   )
 
   expect resume_text(valley_2(seasons)) fails :illegal_play
+}
+
+// In valley 1, the usual Osk opens with gate 0, and the gentle one with gate 6.
+test "a move that only the other kind of rival would choose is refused" {
+  text = each(
+    `{"valley":1,"seasons":[{"gates":[6],"releases":0}]}`,
+    `{"valley":1,"rivals":"gentle","seasons":[{"gates":[0],"releases":0}]}`,
+  )
+
+  expect resume_text(text) fails :illegal_play
 }
 
 test "nothing can be played after a harvest, or after the third season" {
