@@ -1,4 +1,4 @@
-// sluice [--match FILE] [VALLEY]
+// sluice [--gentle] [--match FILE] [VALLEY]
 //
 // Plays Turns at the Sluice on the terminal.
 import cli
@@ -7,7 +7,8 @@ import screen_io { ScreenIo }
 import terminal
 import extra/term_ui as ui
 import ./app { App, random_valley }
-import ./match_file { OtherValley }
+import ./computer { Rivals }
+import ./match_file { NotGentle, OtherValley }
 import ./saved_match { Flaw }
 import ./view
 
@@ -15,6 +16,7 @@ import ./view
 data Options {
   valley: u64?,           // the number of the valley to play, or else a random one
   match_file: cli.File?,  // play a match of three seasons that's saved in FILE, or resume it
+  gentle: Bool,           // play against rivals who are glad when a neighbor does well
 }
 
 Options is cli.Cli { valley as "VALLEY", match_file as "--match FILE" }
@@ -39,19 +41,21 @@ fn run_on_screen(edit state: view.State) -> ui.Ending {
 
 fn main() -> u8 {
   options = cli.read<Options>("sluice") catch e { return cli.report(e) }
+  rivals: Rivals = if options.gentle { :gentle } else { :usual }
   var state = if options.match_file is some(name) {
-    (app, file) = match_file.open(name.path(), options.valley) catch e {
+    (app, file) = match_file.open(name.path(), options.valley, rivals) catch e {
       return io.report(1, match e {
         io.Error(error) => "sluice: {error}"
         Flaw(flaw) => "sluice: {name}: {flaw.reason}"
         OtherValley { saved, given } =>
           "sluice: {name}: its match is on valley {saved}, not {given}"
+        NotGentle(_) => "sluice: {name}: its match has the usual rivals, not gentle ones"
       })
     }
 
     view.State { app, file }
   } else {
-    view.State { app: App.new(options.valley else random_valley()) }
+    view.State { app: App.new(options.valley else random_valley(), rivals: rivals) }
   }
 
   ending = run_on_screen(edit state) catch e {

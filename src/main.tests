@@ -80,6 +80,20 @@ test "a file that can't be resumed is refused in one line, and stays as it was" 
   expect Stdout.out.is_empty() and Fs.files["my.match"] == contents.bytes and Fs.changes_tried == 0
 }
 
+test "--gentle can't change the rivals of a saved match, which stays as it was" {
+  Fs.files["my.match"] = copy first_round.bytes
+  Env.arguments = ["--gentle", "--match", "my.match"]
+  expect main() == 1
+  expect Log.lines == ["sluice: my.match: its match has the usual rivals, not gentle ones"]
+  expect Stdout.out.is_empty() and Fs.files["my.match"] == first_round.bytes
+  expect Fs.changes_tried == 0
+}
+
+test "--gentle takes no value" {
+  Env.arguments = [each("--gentle=1", "--gentle=yes", "--gentle=false")]
+  expect main() == 2 and not Stdout.out.contains("Sluice")
+}
+
 test "a file in a folder that doesn't exist is refused" {
   Env.arguments = ["--match", "gone/my.match"]
   expect main() == 1 and Log.lines == [`sluice: "gone/my.match": no such file or folder`]

@@ -1,6 +1,7 @@
 // The file that a match is kept in.
 import io
 import ./app { App, random_valley }
+import ./computer { Rivals }
 import ./saved_match { Flaw, SavedMatch }
 
 // A whole match takes under 500 bytes. This keeps some other file, which may be huge, from being
@@ -11,15 +12,20 @@ const max_bytes = 1_000_000
 pub type MatchFile { path: Path, latest: SavedMatch, pub readonly is_saved: Bool = true }
 
 pub data OtherValley { saved: u64, given: u64 }
+pub data NotGentle {}
 
-// Resumes the match in a file. If there's no such file, it starts one and saves it there.
-pub fn open(path: Path, valley_number: u64?) -> (App, MatchFile) {
+// Resumes the match in a file. If there's no such file, it starts one and saves it there. A
+// resumed match keeps its own rivals, so a gentle one opens whichever are given.
+pub fn open(path: Path, valley_number: u64?, rivals: Rivals = :usual) -> (App, MatchFile) {
   // Only a file that's missing is written, so one that's refused stays as it was.
   claim before io.save(_, _, _) { io.stat returned none }
   claim if succeeds { result.1.latest == SavedMatch.of(result.0) }
 
+  // Whoever asks for gentle rivals never gets the usual ones.
+  claim if succeeds and rivals is :gentle { result.0.rivals is :gentle }
+
   contents = read_if_there(path) else {
-    app = App.new(valley_number else random_valley(), is_match: true)
+    app = App.new(valley_number else random_valley(), is_match: true, rivals: rivals)
     latest = SavedMatch.of(app)
     io.save(path, latest.encode())
     return (app, MatchFile { path, latest })
@@ -30,6 +36,8 @@ pub fn open(path: Path, valley_number: u64?) -> (App, MatchFile) {
   if valley_number is some(given) and given != latest.valley {
     fail OtherValley { saved: latest.valley, given }
   }
+
+  if rivals is :gentle and latest.rivals is not :gentle { fail NotGentle {} }
 
   (app, MatchFile { path, latest })
 }

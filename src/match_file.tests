@@ -55,3 +55,12 @@ test "another valley's match is refused, and so are a huge file and a folder" {
   expect open("film", none) fails Flaw.not_a_match
   expect open("/tmp", none) fails Flaw.not_a_file
 }
+
+test "a match keeps its rivals, and one with the usual rivals is refused if gentle ones are given" {
+  gentle = App.new(2, is_match: true, rivals: :gentle)
+  expect open("gentle", 2, :gentle).0 == gentle
+  expect open("gentle", none, each(Rivals.all)).0 == gentle
+
+  _ = open("usual", 2)
+  expect open("usual", 2, :gentle) fails NotGentle {}
+}

@@ -45,6 +45,32 @@ test "the usage mentions --match" with scenarios {
   on_a_machine(() => { expect run_command("--help").stdout.contains("--match FILE") })
 }
 
+test "the usage mentions --gentle" with scenarios {
+  on_a_machine(() => { expect run_command("--help").stdout.contains("--gentle") })
+}
+
+test "--gentle goes with a valley and a match, in any order" with scenarios {
+  arguments = each(
+    "--gentle 1",
+    "1 --gentle",
+    "--gentle --match saved 1",
+    "--match saved --gentle 1",
+    "1 --match saved --gentle",
+  )
+
+  on_a_machine(() => { expect screen(sit_down(arguments)).contains("Osk closes g.") })
+}
+
+test "a gentle match that's killed resumes as it was, with or without --gentle" with scenarios {
+  on_a_machine(() => {
+    game = sit_down("--gentle --match saved 14")
+    page = press(game, " ")
+    game.signal(:kill)
+    expect page.contains("Osk closes e.")
+    expect resumed_screen(each("--match saved", "--match saved --gentle")) == page
+  })
+}
+
 test "a release that's killed runs again from its start, and counts once" with scenarios {
   on_a_machine(() => {
     game = sit_down("--match saved 2")

@@ -115,8 +115,8 @@ fn offer_another(edit app: App) {
   if app.is_between_seasons() {
     if ui.is_pressed(:char('n')) { app.start_next_season() }
   } else {
-    if ui.is_pressed(:char('n')) { app = App.new(random_valley(), app.is_match) }
-    if ui.is_pressed(:char('r')) { app = App.new(app.valley_number, app.is_match) }
+    if ui.is_pressed(:char('n')) { app = App.new(random_valley(), app.is_match, app.rivals) }
+    if ui.is_pressed(:char('r')) { app = App.new(app.valley_number, app.is_match, app.rivals) }
   }
 }
 

@@ -1,5 +1,6 @@
 // A Session runs the view with no terminal. You move first in valley 2, and Osk does in valley 3.
 import system { FakeDisk }
+import ./computer { Rivals }
 import ./field { Farmer, Harvests, no_sacks }
 import ./game { Game, turn_order }
 import ./match_file
@@ -163,6 +164,19 @@ test "after the harvest, r replays the valley and n starts another" {
   _ = sitting.finish('a', 'd')
   Random.below.answer_next(40)
   expect sitting.press("n") == sit_down(41).screen()
+}
+
+fn Sitting.harvest(self) -> [Size; 3] { @state.app.game.harvests().sacks }
+
+test "after a gentle harvest, r and n start gentle seasons" {
+  var sitting = sit_down_to(App.new(2, rivals: :gentle))
+  page = sitting.finish('a', 'b')
+  expect sitting.harvest() == [51, 64, 54]
+  _ = sitting.press("r")
+  expect sitting.finish('a', 'b') == page
+  Random.below.answer_next(40)
+  _ = sitting.press("n")
+  expect sitting.state.app == App.new(41, rivals: :gentle)
 }
 
 test "the rules fit on their page, and the game waits while they're shown" {
@@ -544,8 +558,8 @@ test "the third harvest names the match's winners, and then r and n start anothe
 }
 
 // Starts or resumes the match in the test's file, and leaves the page of rules.
-fn sit_down_to_file(valley_number: u64? = none) -> Sitting {
-  (app, file) = match_file.open("match", valley_number)
+fn sit_down_to_file(valley_number: u64? = none, rivals: Rivals = :usual) -> Sitting {
+  (app, file) = match_file.open("match", valley_number, rivals)
   var sitting = Sitting { state: State { app, file }, session: ui.Session.new((80, 24)) }
   expect sitting.screen().contains("Turns at the Sluice")
   _ = sitting.press("\r")
@@ -573,6 +587,27 @@ test "a harvest page comes back as it was, and a new season or match is saved" {
   }
 
   expect sitting.screen().contains("Season 1/3")
+}
+
+test "after a gentle match, r and n start gentle matches, which are saved as gentle" {
+  var sitting = sit_down_to_file(2, :gentle)
+  for _ in 0..2 {
+    _ = sitting.finish('a', 'b')
+    _ = sitting.press("n")
+  }
+
+  expect sitting.finish('a', 'b').contains("Mara wins the match, with 182 sacks.")
+
+  (key, valley_number) = each(("r", u64(2)), ("n", u64(41)))
+  if key == "n" { Random.below.answer_next(40) }
+  _ = sitting.press(key)
+  var resumed = sit_down_to_file()
+  expect resumed.state.app == App.new(valley_number, is_match: true, rivals: :gentle)
+  expect resumed.state.app == sitting.state.app
+  if key == "r" {
+    _ = sitting.finish('a', 'b')
+    expect sitting.harvest() == [51, 64, 54]
+  }
 }
 
 // Goes to the board, the rules, a harvest page or a window that's too small, with some play made.
