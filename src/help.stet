@@ -1,12 +1,13 @@
 // The page of rules, which is shown at the start and whenever the player asks for it.
 import extra/tui { Frame }
+import ./computer { Rivals }
 import ./paint
 
 // This page leaves a row free below its title, for a warning.
 pub const spare_row = 1
 
 // Each line has a label for the margin, and its text.
-const lines: List<(Text, Text)> = [
+const season_lines: List<(Text, Text)> = [
   ("Aim", "Have the most sacks after twelve releases of water."),
   ("", ""),
   ("Turns", "Before each release, each farmer must open or close one gate, and"),
@@ -24,16 +25,31 @@ const lines: List<(Text, Text)> = [
   ("Outlook", "The sacks that each farmer would end with if no gate moved again."),
   ("", "Try a gate to see how it changes all three, before you move it."),
   ("", ""),
-  ("Rivals", "Mara mostly minds her own crops. Osk is jealous of whoever is ahead."),
-  ("", ""),
+]
+
+// Both kinds take two lines, and the page has no more to spare.
+fn rival_lines(rivals: Rivals) -> List<(Text, Text)> {
+  match rivals {
+    :usual => [
+      ("Rivals", "Mara mostly minds her own crops. Osk is jealous of whoever is ahead."),
+      ("", "If you're learning, start with --gentle for kinder ones."),
+    ]
+    :gentle => [
+      ("Rivals", "Mara and Osk are gentle. They're glad when a neighbor does well."),
+      ("", ""),
+    ]
+  }
+}
+
+const match_lines: List<(Text, Text)> = [
   ("Match", "Start with --match FILE to play three seasons, one from each seat."),
   ("", "The most sacks in all wins. FILE saves it, so you can stop any time."),
 ]
 
-pub fn draw(edit frame: Frame) {
+pub fn draw(edit frame: Frame, rivals: Rivals) {
   title = "≈≈≈≈≈≈≈  Turns at the Sluice  ≈≈≈≈≈≈≈"
   paint.centered(edit frame, paint.columns / 2, 0, title, paint.water)
-  for row, (label, text) in lines {
+  for row, (label, text) in season_lines + rival_lines(rivals) + match_lines {
     frame.put(1, 2 + row, label, paint.farmer(:you))
     frame.put(10, 2 + row, text, if text.starts_with(" ") { paint.water } else { paint.plain })
   }

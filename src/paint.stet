@@ -7,7 +7,7 @@ pub const columns = 80
 pub const rows = 24
 pub const message_row = rows - 2
 
-// The board and the harvest page leave this row free for a warning.
+// The board and the harvest page leave this row free for a warning, and a label at its right.
 pub const spare_row = 17
 
 pub fn ink(color: u8, bold: Bool = false) -> Style {

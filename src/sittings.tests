@@ -58,7 +58,15 @@ test "--gentle goes with a valley and a match, in any order" with scenarios {
     "1 --match saved --gentle",
   )
 
-  on_a_machine(() => { expect screen(sit_down(arguments)).contains("Osk closes g.") })
+  on_a_machine(() => {
+    board = screen(sit_down(arguments))
+    expect board.contains("Gentle rivals") and board.contains("Osk closes g.")
+  })
+}
+
+test "--gentle needs no valley" with scenarios {
+  arguments = each("--gentle", "--gentle --match saved")
+  on_a_machine(() => { expect screen(sit_down(arguments)).contains("Gentle rivals") })
 }
 
 test "a gentle match that's killed resumes as it was, with or without --gentle" with scenarios {

@@ -123,11 +123,16 @@ fn offer_another(edit app: App) {
 fn draw_centered(edit frame: Frame, state: State) {
   var page = paint.blank((paint.columns, paint.rows))
   if state.page is :help {
-    help.draw(edit page)
+    help.draw(edit page, state.app.rivals)
   } else if state.app.game.stage() is :harvest {
     results.draw(edit page, state.app)
   } else {
     board.draw(edit page, state.app)
+  }
+
+  if state.page is not :help and state.app.rivals is :gentle {
+    label = "Gentle rivals"
+    page.put(paint.columns - 1 - label.size, paint.spare_row, label, paint.good)
   }
 
   if state.is_unsaved_match() {

@@ -4,7 +4,7 @@ import ./computer { Rivals }
 import ./field { Farmer, Harvests, no_sacks }
 import ./game { Game, turn_order }
 import ./match_file
-import ./samples { match_after }
+import ./samples { match_after, take_step }
 import ./screens { GateShown, Screen }
 
 with Fs, Disk, FileInfo, FileControl = FakeDisk.new()
@@ -168,14 +168,49 @@ test "after the harvest, r replays the valley and n starts another" {
 
 fn Sitting.harvest(self) -> [Size; 3] { @state.app.game.harvests().sacks }
 
+test "a game with the usual rivals doesn't say that they're gentle" {
+  var sitting = sit_down(2)
+  expect not sitting.screen().contains("Gentle rivals")
+  expect not sitting.finish('a', 'b').contains("Gentle rivals")
+  expect sitting.harvest() == [13, 17, 29]
+}
+
+// Draws the board or the harvest page alone, with no label, warning or keys.
+fn bare_page(app: App) -> List<Text> {
+  var page = paint.blank((80, 24))
+  if app.game.stage() is :harvest {
+    results.draw(edit page, app)
+  } else {
+    board.draw(edit page, app)
+  }
+
+  page.text().lines().map(line => "{line}")
+}
+
+test "every board and harvest page of a gentle game says so, and that hides nothing" (
+  valley_number: u64,
+  is_match: Bool,
+) {
+  set_time_limit(120s)
+  var sitting = sit_down_to(App.new(valley_number, is_match, :gentle))
+  loop {
+    var expected = bare_page(sitting.state.app)
+    expect expected[17].is_empty()
+    expected[17] = "Gentle rivals".pad_start(79)
+    expect sitting.screen().lines()[..23].map(line => "{line}") == expected.first_items(23)
+    if sitting.state.app.game.stage() is :harvest { break }
+    take_step(edit sitting.state.app)
+  }
+}
+
 test "after a gentle harvest, r and n start gentle seasons" {
   var sitting = sit_down_to(App.new(2, rivals: :gentle))
   page = sitting.finish('a', 'b')
-  expect sitting.harvest() == [51, 64, 54]
+  expect sitting.harvest() == [51, 64, 54] and page.contains("Gentle rivals")
   _ = sitting.press("r")
   expect sitting.finish('a', 'b') == page
   Random.below.answer_next(40)
-  _ = sitting.press("n")
+  expect sitting.press("n").contains("Gentle rivals")
   expect sitting.state.app == App.new(41, rivals: :gentle)
 }
 
@@ -186,6 +221,18 @@ test "the rules fit on their page, and the game waits while they're shown" {
   expect rules.contains("--match FILE") and rules.contains("so you can stop any time.")
   expect sitting.wait(3s) == rules and sitting.state.app.game.moves.is_empty()
   expect sitting.press(escape) == sit_down(3).screen()
+}
+
+test "the rules describe the rivals that are being played, and the usual page mentions --gentle" {
+  usual = sit_down(2).press("?").lines().map(line => "{line}")
+  gentle = sit_down_to(App.new(2, rivals: :gentle)).press("?").lines().map(line => "{line}")
+  expect usual[19..21] == [
+    " Rivals   Mara mostly minds her own crops. Osk is jealous of whoever is ahead.",
+    "          If you're learning, start with --gentle for kinder ones.",
+  ]
+  expect gentle[19..21]
+    == [" Rivals   Mara and Osk are gentle. They're glad when a neighbor does well.", ""]
+  expect gentle[..19] == usual[..19] and gentle[21..] == usual[21..]
 }
 
 test "q asks first only while a season is under way" {
@@ -475,6 +522,11 @@ test "in any season, the water and the harvest turn out as the screen said" (
   check_season(edit sitting, choices)
 }
 
+test "a gentle season turns out as the screen said too" (valley_number: u64, choices: [u8; 12]) {
+  var sitting = sit_down_to(App.new(valley_number, rivals: :gentle))
+  check_season(edit sitting, choices)
+}
+
 fn words_by_line(page: Str) -> List<Text> {
   page.lines().map(line => line.words().list().join(" "))
 }
@@ -653,6 +705,14 @@ test "the warning hides nothing on any page" {
   saved.go_to(place)
   unsaved.go_to(place)
   expect unsaved.screen().replace(" The match isn't saved.", "") == saved.screen()
+}
+
+test "a gentle game's label and the warning share a row" {
+  var sitting = sit_down_to_file(2, :gentle)
+  Fs.free_bytes = 0
+  sitting.go_to(each("board", "harvest"))
+  expect words_by_line(sitting.press("q"))[17]
+    == "The match isn't saved. Quit anyway? Gentle rivals"
 }
 
 test "the warning goes when a save succeeds" {
