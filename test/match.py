@@ -59,9 +59,11 @@ def table(screen):
     return screen.split("\n")[18:22]
 
 
-def kill_after_every_step():
-    game = Sitting("--match", "plain", "2")
+def kill_after_every_step(file, options, verdict, totals):
+    """Plays plainly. The options are only given at the start, so the file has to keep them."""
+    game = Sitting("--match", file, "2", *options)
     while "the match" not in (before := game.screen()):
+        assert ("Gentle rivals" in before) == ("--gentle" in options), before
         if "next season" in before:
             keys = b"n"
         elif "Your turn" in before:
@@ -75,10 +77,10 @@ def kill_after_every_step():
         game.wait_until(lambda screen: [line.startswith("»") for line in table(screen)] != turn
                         or ("harvest is in" in screen) != ("harvest is in" in before))
         game.kill()
-        game = Sitting("--match", "plain")
+        game = Sitting("--match", file)
 
-    game.wait_for("Mara wins the match, with 101 sacks.")
-    game.wait_for("You 13 14 15 42\nMara 17 38 46 101\nOsk 29 27 20 76")
+    game.wait_for(verdict)
+    game.wait_for(totals)
     game.quit()
 
 
@@ -106,6 +108,9 @@ def refuse_what_is_no_match():
         assert name in run.stderr
 
 
-kill_after_every_step()
+kill_after_every_step("usual", [], "Mara wins the match, with 101 sacks.",
+                      "You 13 14 15 42\nMara 17 38 46 101\nOsk 29 27 20 76")
+kill_after_every_step("gentle", ["--gentle"], "Mara wins the match, with 182 sacks.",
+                      "You 51 47 47 145\nMara 64 58 60 182\nOsk 54 51 43 148")
 lose_the_folder_for_a_move()
 refuse_what_is_no_match()
