@@ -1,10 +1,7 @@
 # Notes
 
 ## Open questions
-- What should `--gentle` do with a FILE whose match has the usual rivals? Changing them halfway would
-  break rule 8, so here it's refused, as another valley's match is, even if that match is over.
-- Should a gentle match need `--gentle` again to resume? Here it doesn't, as it doesn't need its
-  valley's number again. So the match in a FILE, and each that n or r starts there, keeps its rivals.
+None.
 
 ## Rules that must always hold
 1. No water is lost or invented. Every unit that's released ends in a field or the drain.
@@ -54,10 +51,12 @@
 - Every move, release and new season of a match is saved before it's shown as done, so q doesn't ask.
 - A match resumes behind the page of rules, just as it was, except that the player's tried gate is
   let go and a release that was running starts again.
-- A match is saved with its rivals, and resumes with them. A FILE that names none has the usual ones.
+- A match is saved with its rivals, and resumes with them, so a gentle one needs no `--gentle`. A FILE
+  that names none has the usual ones.
 - FILE is refused if it can't be read or first written, isn't a whole saved match, holds play that
   the rules don't allow, isn't for the valley that was given, or has the usual rivals when `--gentle`
-  was given. That's one line on standard error and exit code 1, and FILE stays as it was.
+  was given, even if nobody has moved. That's one line on standard error and exit code 1, and FILE
+  stays as it was.
 - A saved match that can be read but not written opens, and warns when a save fails.
 - A pipe, a device, a folder or a file of over a megabyte isn't a saved match, and isn't read.
 - A saved move of Mara's or Osk's that they wouldn't have chosen is play that the rules don't allow.
