@@ -609,11 +609,16 @@ test "the third harvest names the match's winners, and then r and n start anothe
   expect sit_down_to(finished).press("n") == sit_down_to(App.new(41, is_match: true)).screen()
 }
 
-// Starts or resumes the match in the test's file, and leaves the page of rules.
-fn sit_down_to_file(valley_number: u64? = none, rivals: Rivals = :usual) -> Sitting {
+// Starts or resumes the match in the test's file, and stays on the page of rules.
+fn open_file(valley_number: u64? = none, rivals: Rivals = :usual) -> Sitting {
   (app, file) = match_file.open("match", valley_number, rivals)
   var sitting = Sitting { state: State { app, file }, session: ui.Session.new((80, 24)) }
   expect sitting.screen().contains("Turns at the Sluice")
+  sitting
+}
+
+fn sit_down_to_file(valley_number: u64? = none, rivals: Rivals = :usual) -> Sitting {
+  var sitting = open_file(valley_number, rivals)
   _ = sitting.press("\r")
   sitting
 }
@@ -723,4 +728,39 @@ test "the warning goes when a save succeeds" {
   expect not sitting.press(" ").contains("isn't saved")
   _ = sitting.press("q")
   expect sitting.session.has_quit() and sit_down_to_file().state.app.game.moves.size == 2
+}
+
+fn Sitting.totals(self) -> [Size; 3] { @state.app.with_banked(@state.app.game.harvests()).sacks }
+
+const changed_elsewhere = "The match isn't saved. FILE was changed elsewhere."
+
+test "a forgotten game leaves newer play alone, and says so" {
+  var forgotten = open_file(3), newer = sit_down_to_file()
+  _ = newer.finish('a', 'b')
+  _ = newer.press("n")
+  expect not newer.finish('a', 'b').contains("isn't saved") and newer.totals() == [35, 92, 107]
+  before = copy Fs.files
+
+  _ = forgotten.press("\r")
+  board = forgotten.wait(thinking_time)
+  expect Fs.files == before
+  expect board.contains("closed a") and board.contains(changed_elsewhere)
+  expect forgotten.press("q").contains("{changed_elsewhere} Quit anyway?")
+  _ = forgotten.press("y")
+  expect forgotten.session.has_quit() and Fs.files == before
+
+  season_3 = newer.press("n")
+  expect season_3.contains("Season 3/3") and not season_3.contains("isn't saved")
+  expect sit_down_to_file().screen() == season_3
+}
+
+test "a file that's moved onto the match's is left alone, and saving goes on once it's gone" {
+  var sitting = sit_down_to_file(2)
+  Fs.files["match"] = copy "hello".bytes
+  board = sitting.press("a\r")
+  expect Fs.files["match"] == "hello".bytes and board.contains(changed_elsewhere)
+
+  _ = Fs.files.swap_remove("match")
+  expect not sitting.press(" ").contains("isn't saved")
+  expect sit_down_to_file().state.app.game.moves.map(move => letter(move.gate)) == ['a', 'd']
 }
