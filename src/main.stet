@@ -12,6 +12,9 @@ import ./match_file { NotGentle, OtherValley }
 import ./saved_match { Flaw }
 import ./view
 
+// Nothing is written without a look at what it would replace.
+claim never uses files except [files.read, io.update]
+
 // Share a canal with two computer farmers, and bring in the best harvest.
 data Options {
   valley: u64?,           // the number of the valley to play, or else a random one

@@ -64,3 +64,46 @@ test "a match keeps its rivals, and one with the usual rivals is refused if gent
   _ = open("usual", 2)
   expect open("usual", 2, :gentle) fails NotGentle {}
 }
+
+type Seat = Int where 0 <= it < 2
+
+// What can happen to a file that two games, and their player, all use.
+type Event = step(Seat, gate: u8) | restart(Seat) | put(List<u8>) | remove | fill_disk(Bool)
+
+// `known` is what the test saw in the file when this game last opened or saved it.
+type Player { app: App, file: MatchFile, known: List<u8> }
+
+fn join() -> Player {
+  (app, file) = open("match", 2)
+  Player { app, file, known: Fs.files["match"] }
+}
+
+test "a step is saved just if the file is missing, or as that game left it" (events: List<Event>) {
+  var players = [join(), join()]
+  for event in events {
+    before = copy Fs.files.get("match")
+    match event {
+      :step(seat, gate) => {
+        edit player = players[seat]
+        if player.app.game.stage() is :harvest and not player.app.is_between_seasons() { continue }
+        take_step(edit player.app, Int(gate))
+        player.file.keep_up(player.app)
+        may_save = Fs.free_bytes > 0 and (before is none or before == player.known)
+        expect player.file.is_saved == may_save
+        if may_save {
+          expect open("match", none).0 == player.app
+          player.known = Fs.files["match"]
+        } else {
+          expect Fs.files.get("match") == before
+        }
+      }
+      :restart(seat) => {
+        players[seat] = join() catch _ { continue }
+        expect before is none or Fs.files.get("match") == before
+      }
+      :put(contents) => Fs.files["match"] = contents
+      :remove => _ = Fs.files.swap_remove("match")
+      :fill_disk(is_full) => Fs.free_bytes = if is_full { 0 } else { 1_000_000 }
+    }
+  }
+}
