@@ -17,6 +17,7 @@ None.
    match resumes with nothing lost that was shown as saved, and the same moves give the same result.
 9. Each farmer opens exactly one season of a match, and each season's sacks count exactly once.
 10. The usual rivals play move for move as they did before there were gentle ones.
+11. A game never overwrites anything in FILE that it didn't read or write there itself.
 
 ## Other rules
 - A field's want is for the whole season.
@@ -61,6 +62,11 @@ None.
 - A pipe, a device, a folder or a file of over a megabyte isn't a saved match, and isn't read.
 - A saved move of Mara's or Osk's that they wouldn't have chosen is play that the rules don't allow.
   So a change to their scores, or to the valley that a number gives, has to allow for saved matches.
+- A game saves only if FILE is missing, or holds just the bytes that this game last read or wrote
+  there. Anything else is left alone. That's a failed save, whose warning adds "FILE was changed
+  elsewhere", even if another game only made the same move first.
+- Two games' saves take turns, and one that has waited five seconds for its turn fails. If both start
+  on a missing FILE at once, the slower one resumes the match that the other started.
 - If a later save fails, FILE keeps the last good one and play goes on. Until one succeeds, every
   page says that the match isn't saved and q asks first, even in a window that's too small.
 - A failed save is only tried again at the next move, release or new season.

@@ -14,6 +14,7 @@ import ./view
 
 // Nothing is written without a look at what it would replace.
 claim never uses files except [files.read, io.update]
+claim never uses io.update except [match_file.save_over]
 
 // Share a canal with two computer farmers, and bring in the best harvest.
 data Options {

@@ -8,8 +8,21 @@ import ./saved_match { Flaw, SavedMatch }
 // read into memory just to be refused.
 const max_bytes = 1_000_000
 
+// Saves of one file take turns. A game that was suspended during its own mustn't hang this one.
+const time_for_turn = 5s
+
+pub type Status = saved | failed | changed_elsewhere
+
 // `latest` is the match as it was when it was opened or a save was last tried.
-pub type MatchFile { path: Path, latest: SavedMatch, pub readonly is_saved: Bool = true }
+//
+// `own` is all that a save may replace: first what this game last read or saved, and then whatever
+// its failed saves may have left there since.
+pub type MatchFile {
+  path: Path,
+  latest: SavedMatch,
+  own: List<List<u8>>,
+  pub readonly status: Status = :saved,
+}
 
 pub data OtherValley { saved: u64, given: u64 }
 pub data NotGentle {}
@@ -18,19 +31,24 @@ pub data NotGentle {}
 // resumed match keeps its own rivals, so a gentle one opens whichever are given.
 pub fn open(path: Path, valley_number: u64?, rivals: Rivals = :usual) -> (App, MatchFile) {
   // Only a file that's missing is written, so one that's refused stays as it was.
-  claim before io.save(_, _, _) { io.stat returned none }
+  claim before save_over(_, own, _) { own.is_empty() }
+  claim if succeeds {
+    last read_if_there returned some(contents) and result.1.own == [contents]
+  }
+
   claim if succeeds { result.1.latest == SavedMatch.of(result.0) }
 
   // Whoever asks for gentle rivals never gets the usual ones.
   claim if succeeds and rivals is :gentle { result.0.rivals is :gentle }
 
-  contents = read_if_there(path) else {
-    app = App.new(valley_number else random_valley(), is_match: true, rivals: rivals)
-    latest = SavedMatch.of(app)
-    io.save(path, latest.encode())
-    return (app, MatchFile { path, latest })
+  if not io.exists(path) {
+    fresh = App.new(valley_number else random_valley(), is_match: true, rivals: rivals)
+
+    // If another game has just started one there, that's the match to resume.
+    save_over(path, [], SavedMatch.of(fresh).encode()) catch io.Error { reason: :changed, .. } {}
   }
 
+  contents = read_if_there(path) else fail io.error(path, :missing)
   latest = SavedMatch.decode(contents)
   app = latest.resume()
   if valley_number is some(given) and given != latest.valley {
@@ -39,7 +57,7 @@ pub fn open(path: Path, valley_number: u64?, rivals: Rivals = :usual) -> (App, M
 
   if rivals is :gentle and latest.rivals is not :gentle { fail NotGentle {} }
 
-  (app, MatchFile { path, latest })
+  (app, MatchFile { path, latest, own: [contents] })
 }
 
 // It looks first, since reading a named pipe could wait forever.
@@ -50,23 +68,59 @@ fn read_if_there(path: Path) -> List<u8>? {
   io.read(path)
 }
 
-// Saves the match if there has been a move, a release or a new season since the last try. A save
-// replaces the whole file or none of it.
+// Replaces the whole file or none of it. Fails with `changed` if it holds something that isn't
+// `own`.
+fn save_over(path: Path, own: [List<u8>], contents: [u8]) {
+  claim if succeeds { io.update returned _ }
+  claim before io.update(updated, _, _, _) { identical(updated, path) }
+
+  io.update(path, max_bytes, time_for_turn, found => {
+    // Nothing is overwritten that isn't this game's own.
+    claim if succeeds {
+      result == contents and if found is some(bytes) { own.has(bytes) }
+    }
+
+    if found is some(bytes) and not own.has(bytes) { fail io.error(path, :changed) }
+    copy contents
+  })
+}
+
+// Saves the match if there has been a move, a release or a new season since the last try.
 pub fn MatchFile.keep_up(edit self, app: App) {
   claim @latest == SavedMatch.of(app)
 
   // New play only counts as saved once it has been written, and a warning stays until then.
-  claim if @is_saved and (SavedMatch.of(app) != old @latest or not old @is_saved) {
-    io.save returned _
+  claim if @status is :saved and (SavedMatch.of(app) != old @latest or old @status is not :saved) {
+    save_over returned _
   }
 
-  claim before io.save(path, contents, is_durable) {
-    identical(path, old @path) and contents == SavedMatch.of(app).encode().bytes and is_durable
+  claim before save_over(path, own, contents) {
+    identical(path, old @path) and own == old @own and contents == SavedMatch.of(app).encode().bytes
+  }
+
+  // Only what this game writes becomes its own.
+  claim every bytes in @own {
+    (old @own).has(bytes) or bytes == SavedMatch.of(app).encode().bytes
   }
 
   now = SavedMatch.of(app)
   if now == @latest { return }
   @latest = now
-  @is_saved = true
-  io.save(@path, now.encode()) catch _ { @is_saved = false }
+  contents = now.encode().into_bytes()
+  save_over(@path, @own, contents) catch e {
+    is_changed = e.reason is :changed | :too_large | :is_folder | :not_file
+    @status = if is_changed { :changed_elsewhere } else { :failed }
+
+    // A save that fails as it's synced has already replaced the file.
+    if not is_changed and may_hold(@path, contents) { @own.push(contents) }
+    return
+  }
+
+  @own = [contents]
+  @status = :saved
+}
+
+fn may_hold(path: Path, contents: [u8]) -> Bool {
+  found = read_if_there(path) catch _ { return true }
+  found == contents
 }

@@ -1,3 +1,4 @@
+import file_details
 import system { FakeDisk }
 import ./samples { take_step }
 
@@ -22,7 +23,7 @@ test "each step is saved, and trying a gate writes nothing" {
   for _ in 0..4 {
     take_step(edit app)
     file.keep_up(app)
-    expect file.is_saved and open("match", none).0 == app
+    expect file.status is :saved and open("match", none).0 == app
   }
 }
 
@@ -31,12 +32,42 @@ test "a failed save leaves the last good one, and the next has all that was miss
   Fs.free_bytes = 0
   take_step(edit app)
   file.keep_up(app)
-  expect not file.is_saved and open("match", none).0 == App.new(2, is_match: true)
+  expect file.status is :failed and open("match", none).0 == App.new(2, is_match: true)
 
   Fs.free_bytes = 1_000_000
   take_step(edit app)
   file.keep_up(app)
-  expect file.is_saved and open("match", none).0 == app
+  expect file.status is :saved and open("match", none).0 == app
+}
+
+test "wherever a save fails, the next one doesn't take it for a change from elsewhere" {
+  var (app, file) = open("match", 2)
+  failing = each(0..8)
+  Fs.failing_changes = [failing]
+  take_step(edit app)
+  file.keep_up(app)
+  expect file.status is not :changed_elsewhere
+  if failing == 7 { expect file.status is :saved }  // So no part of a save was left out.
+
+  Fs.failing_changes = []
+  take_step(edit app)
+  file.keep_up(app)
+  expect file.status is :saved and open("match", none).0 == app
+}
+
+test "a folder, a pipe or a huge file in the match's place is a change from elsewhere" {
+  var (app, file) = open("match", 2)
+  io.remove("match")
+  match each(0..3) {
+    0 => io.make_folders("match")
+    1 => file_details.make_pipe("match", 0o600)
+    else => io.save("match", List.filled(max_bytes + 1, u8(0)))
+  }
+
+  before = io.stat("match")
+  take_step(edit app)
+  file.keep_up(app)
+  expect file.status is :changed_elsewhere and io.stat("match") == before
 }
 
 test "a file that can't be read isn't taken for a missing one" {
@@ -89,7 +120,7 @@ test "a step is saved just if the file is missing, or as that game left it" (eve
         take_step(edit player.app, Int(gate))
         player.file.keep_up(player.app)
         may_save = Fs.free_bytes > 0 and (before is none or before == player.known)
-        expect player.file.is_saved == may_save
+        expect (player.file.status is :saved) == may_save
         if may_save {
           expect open("match", none).0 == player.app
           player.known = Fs.files["match"]

@@ -132,33 +132,49 @@ test "whatever fails, a match resumes with all that was shown as saved" with sce
   })
 }
 
-test "with two games on one file, the last save wins" with scenarios {
+test "with two games on one file, the first to save keeps it" with scenarios {
   on_a_machine(() => {
     one = sit_down("--match saved 2")
     other = sit_down("--match saved")
-    _ = press(one, "a\r  ")
-    last = press(other, "b\r")
+    first = press(one, "a\r")
+    expect press(other, "b\r").contains("FILE was changed elsewhere.")
 
-    // Quitting isn't a save.
-    _ = press(other, "q")
+    _ = press(other, "qy")
     _ = press(one, "q")
-    expect resumed_screen("--match saved") == last
+    expect resumed_screen("--match saved") == first
   })
 }
 
-test "two games that save at once leave one of their matches, whole" with scenarios {
+test "of two games that save at once, one is saved whole and the other warns" with scenarios {
   set_time_limit(120s)
   on_a_machine(() => {
     games = [sit_down("--match saved 2"), sit_down("--match saved")]
     simulate(only: [], () => {
-      games[0].type_text("a\r")
-      games[1].type_text("b\r")
-      wait(1s)
+      // Each then pauses on the rules, so that there's time for the slower one's save to end.
+      games[0].type_text("a\r?")
+      games[1].type_text("b\r?")
+      wait(10s)
     })
 
-    pages = games.map(game => screen(game))
+    pages = games.map(game => press(game, "\r"))
     for game in games { game.signal(:kill) }
-    expect pages[0] != pages[1] and pages.has(resumed_screen("--match saved"))
-    expect not pages.any(page => page.contains("isn't saved"))
+    expect pages.count(page => page.contains("FILE was changed elsewhere.")) == 1
+    saved = pages.filter(page => not page.contains("isn't saved"))
+    expect saved == [resumed_screen("--match saved")]
+  })
+}
+
+test "two games that start at once on a missing file play one match" with scenarios {
+  set_time_limit(120s)
+  on_a_machine(() => {
+    games = simulate(only: [], () => {
+      started = List.filled_by(2, _ => start_command("--match saved", has_terminal: true))
+      wait(10s)
+      started
+    })
+
+    pages = games.map(game => press(game, "\r"))
+    for game in games { game.signal(:kill) }
+    expect pages[0] == pages[1] and resumed_screen("--match saved") == pages[0]
   })
 }

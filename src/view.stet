@@ -19,7 +19,7 @@ pub type Page = help | game | confirm_quit
 // A single season has no file.
 pub data State { app: App, file: MatchFile? = none, page: Page = :help }
 
-fn State.is_unsaved_match(self) -> Bool { @file is some(file) and not file.is_saved }
+fn State.is_unsaved_match(self) -> Bool { @file is some(file) and file.status is not :saved }
 
 // This runs again after every key or timer, so the state only changes inside a handler.
 pub fn show(edit state: State) {
@@ -80,7 +80,7 @@ fn is_go_pressed() -> Bool { ui.is_pressed(:enter) or ui.is_pressed(:char(' ')) 
 fn ask_to_quit(edit state: State) {
   game = state.app.game
   would_lose_play = match state.file {
-    some(file) => not file.is_saved
+    some(file) => file.status is not :saved
     none => not game.moves.is_empty() and game.stage() is not :harvest
   }
 
@@ -152,8 +152,9 @@ fn draw_centered(edit frame: Frame, state: State) {
 }
 
 fn warning(state: State) -> Text {
+  cause = if state.file?.status == :changed_elsewhere { " FILE was changed elsewhere." } else { "" }
   question = if state.page is :confirm_quit { " Quit anyway?" } else { "" }
-  "The match isn't saved.{question}"
+  "The match isn't saved.{cause}{question}"
 }
 
 fn keys(state: State) -> List<(Text, Text)> {

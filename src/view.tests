@@ -712,6 +712,13 @@ test "the warning hides nothing on any page" {
   expect unsaved.screen().replace(" The match isn't saved.", "") == saved.screen()
 }
 
+test "a gentle game's label and the longest warning share a row" {
+  var sitting = sit_down_to_file(2, :gentle)
+  Fs.files["match"] = copy "hello".bytes
+  sitting.go_to(each("board", "harvest"))
+  expect words_by_line(sitting.press("q"))[17] == "{changed_elsewhere} Quit anyway? Gentle rivals"
+}
+
 test "a gentle game's label and the warning share a row" {
   var sitting = sit_down_to_file(2, :gentle)
   Fs.free_bytes = 0

@@ -1,6 +1,6 @@
 #!/usr/bin/env python3
 """Plays matches through the built program, PROGRAM, on a real terminal and a real disk."""
-import fcntl, os, pty, re, select, shutil, struct, subprocess, termios
+import fcntl, os, pathlib, pty, re, select, shutil, struct, subprocess, termios
 
 PROGRAM = os.environ["PROGRAM"]
 
@@ -100,6 +100,23 @@ def lose_the_folder_for_a_move():
     game.quit()
 
 
+def leave_what_takes_the_files_place():
+    game = Sitting("--match", "taken", "2")
+    os.mkfifo("intruder")
+    os.rename("intruder", "taken")
+    game.press("a\rq", "The match isn't saved. FILE was changed elsewhere. Quit anyway?")
+    assert pathlib.Path("taken").is_fifo()
+
+    os.remove("taken")
+    game.press("n ", "opened d")
+    assert "isn't saved" not in game.screen()
+    game.quit()
+
+    game = Sitting("--match", "taken")
+    assert "closed a" in game.screen() and "opened d" in game.screen()
+    game.quit()
+
+
 def refuse_what_is_no_match():
     os.mkfifo("pipe")
     for name in ["pipe", "nowhere/match"]:
@@ -113,4 +130,5 @@ kill_after_every_step("usual", [], "Mara wins the match, with 101 sacks.",
 kill_after_every_step("gentle", ["--gentle"], "Mara wins the match, with 182 sacks.",
                       "You 51 47 47 145\nMara 64 58 60 182\nOsk 54 51 43 148")
 lose_the_folder_for_a_move()
+leave_what_takes_the_files_place()
 refuse_what_is_no_match()
