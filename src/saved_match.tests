@@ -55,6 +55,17 @@ test "a tried gate is let go, and a release that was running starts again" {
   expect SavedMatch.of(app).resume() == before
 }
 
+test "one damaged digit doesn't name another winner" {
+  text = SavedMatch.of(match_after(3, seasons: 3, rivals: :gentle)).encode()
+  app = resume_text(text)
+  totals = app.with_banked(app.game.harvests())
+  expect totals.sacks == [148, 199, 182] and totals.leaders() == [:mara]
+
+  // This is season 1's last move, from a to b.
+  (start, some(rest)) = text.cut_text("4,2,0]") else panic("it isn't in {text}")
+  expect resume_text("{start}4,2,1]{rest}") fails _
+}
+
 test "a file that's cut short anywhere is refused" {
   text = SavedMatch.of(match_after(2, seasons: 3)).encode()
   expect resume_text("") fails :empty
