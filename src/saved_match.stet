@@ -56,6 +56,23 @@ pub proof fn a_save_reads_back(saved: SavedMatch) {
   claim SavedMatch.decode(saved.encode().bytes) returns read_back and read_back == saved
 }
 
+// Whether `longer` is `shorter` with one more byte, which is at `at`.
+spec fn has_extra_byte(longer: [u8], shorter: [u8], at: Int) -> Bool {
+  0 <= at < longer.size and shorter == longer[..at] + longer[at + 1..]
+}
+
+// Whether the byte at `at` was changed, added or lost.
+spec fn is_damaged_at(good: [u8], damaged: [u8], at: Int) -> Bool {
+  (0 <= at < min(good.size, damaged.size) and damaged == good.with_item_at(at, damaged[at]))
+    or has_extra_byte(damaged, good, at)
+    or has_extra_byte(good, damaged, at)
+}
+
+pub proof fn a_damaged_byte_never_gives_another_match(saved: SavedMatch, damaged: [u8], at: Int) {
+  require is_damaged_at(saved.encode().bytes, damaged, at)
+  claim if SavedMatch.decode(damaged) returns read_back { read_back == saved }
+}
+
 pub fn SavedMatch.resume(self) -> App {
   // Nothing that was saved is dropped, and nothing is played that wasn't saved.
   claim if succeeds { result.is_match and SavedMatch.of(result) == self }

@@ -66,6 +66,25 @@ test "one damaged digit doesn't name another winner" {
   expect resume_text("{start}4,2,1]{rest}") fails _
 }
 
+fn check_refused_or_same(damaged: [u8], app: App) {
+  resumed = SavedMatch.decode(damaged).resume() catch _ { return }
+  expect resumed == app
+}
+
+test "a save with any one byte changed, added or lost is refused, or opens as the same match" {
+  set_time_limit(120s)
+  app = each(match_after(3, seasons: 3, rivals: :gentle), App.new(2, is_match: true))
+  good = SavedMatch.of(app).encode().into_bytes()
+  for at in 0..=good.size {
+    (before, after) = (good[..at], good[min(at + 1, good.size)..])
+    check_refused_or_same(before + after, app)
+    for byte in 0..256 {
+      check_refused_or_same(before + [u8(byte)] + after, app)
+      check_refused_or_same(before + [u8(byte)] + good[at..], app)
+    }
+  }
+}
+
 test "a file that's cut short anywhere is refused" {
   text = SavedMatch.of(match_after(2, seasons: 3)).encode()
   expect resume_text("") fails :empty
