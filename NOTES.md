@@ -18,6 +18,7 @@ None.
 9. Each farmer opens exactly one season of a match, and each season's sacks count exactly once.
 10. The usual rivals play move for move as they did before there were gentle ones.
 11. A game never overwrites anything in FILE that it didn't read or write there itself.
+12. A save with one damaged byte never opens as a different match.
 
 ## Other rules
 - A field's want is for the whole season.
@@ -54,10 +55,12 @@ None.
   let go and a release that was running starts again.
 - A match is saved with its rivals, and resumes with them, so a gentle one needs no `--gentle`. A FILE
   that names none has the usual ones.
-- FILE is refused if it can't be read or first written, isn't a whole saved match, holds play that
-  the rules don't allow, isn't for the valley that was given, or has the usual rivals when `--gentle`
-  was given, even if nobody has moved. That's one line on standard error and exit code 1, and FILE
-  stays as it was.
+- FILE is refused if it can't be read or first written, is damaged, isn't a whole saved match, holds
+  play that the rules don't allow, isn't for the valley that was given, or has the usual rivals when
+  `--gentle` was given, even if nobody has moved. That's one line on standard error and exit code 1,
+  and FILE stays as it was.
+- Any edit of a save counts as damage, even a newline at its end. Earlier versions of the game can't
+  open a save that has the check.
 - A saved match that can be read but not written opens, and warns when a save fails.
 - A pipe, a device, a folder or a file of over a megabyte isn't a saved match, and isn't read.
 - A saved move of Mara's or Osk's that they wouldn't have chosen is play that the rules don't allow.

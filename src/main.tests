@@ -2,6 +2,7 @@
 import sockets { FakeSignals }
 import system { FakeDisk, FakeEnv, FakeLog, FakeStdin, FakeStdout }
 import unix { FakeTerminal }
+import ./seal { seal }
 
 with Env = FakeEnv.new(),
   Fs, Disk, FileInfo, FileControl = FakeDisk.new(),
@@ -67,6 +68,7 @@ test "a file that can't be resumed is refused in one line, and stays as it was" 
     (first_round, "its match is on valley 2, not 3"),
     (first_round[..first_round.size / 2], "it isn't a saved match, or it's cut short"),
     ("", "it's empty"),
+    (seal(first_round).replace("3,0]", "3,1]"), "it's damaged, or it's cut short"),
     ("hello", "it isn't a saved match, or it's cut short"),
     (
       `{"valley":3,"seasons":[{"gates":[0,0],"releases":0}]}`,

@@ -4,12 +4,13 @@ import json { Json }
 import ./app { App }
 import ./computer { Rivals }
 import ./game { Game }
+import ./seal { damage_shows, has_seal, is_damaged_at, seal, unseal }
 
 // The gates that were moved, in order, and the number of releases that have soaked in.
 pub data SavedSeason { gates: List<Size>, releases: Size }
 pub data SavedMatch { valley: u64, rivals: Rivals = :usual, seasons: List<SavedSeason> }
 
-// The usual rivals aren't named, so their matches are saved as they were before there were others.
+// The usual rivals aren't named, as they weren't before there were others.
 pub SavedMatch is Json {
   is_saved = true
   omits_defaults = true
@@ -19,6 +20,7 @@ pub table Flaw | reason: LogLine {
   not_a_file   | "it isn't a plain file"
   empty        | "it's empty"
   not_a_match  | "it isn't a saved match, or it's cut short"
+  damaged      | "it's damaged, or it's cut short"
   illegal_play | "it holds play that the rules don't allow"
 }
 
@@ -44,33 +46,24 @@ pub fn SavedMatch.of(app: App) -> SavedMatch {
   SavedMatch { valley: app.valley_number, rivals: app.rivals, seasons }
 }
 
-// There's no newline at the end, so a file that has lost even one byte is refused.
-pub fn SavedMatch.encode(self) -> Text { json.encode(self) }
+pub fn SavedMatch.encode(self) -> Text { seal(json.encode(self)) }
 
+// Earlier versions saved the same JSON with no seal.
 pub fn SavedMatch.decode(contents: [u8]) -> SavedMatch {
   if contents.is_empty() { fail Flaw.empty }
-  json.decode_saved<SavedMatch>(contents) catch _ { fail Flaw.not_a_match }
+  body = if has_seal(contents) { unseal(contents) else fail Flaw.damaged } else { contents }
+  json.decode_saved<SavedMatch>(body) catch _ { fail Flaw.not_a_match }
 }
 
 pub proof fn a_save_reads_back(saved: SavedMatch) {
   claim SavedMatch.decode(saved.encode().bytes) returns read_back and read_back == saved
 }
 
-// Whether `longer` is `shorter` with one more byte, which is at `at`.
-spec fn has_extra_byte(longer: [u8], shorter: [u8], at: Int) -> Bool {
-  0 <= at < longer.size and shorter == longer[..at] + longer[at + 1..]
-}
-
-// Whether the byte at `at` was changed, added or lost.
-spec fn is_damaged_at(good: [u8], damaged: [u8], at: Int) -> Bool {
-  (0 <= at < min(good.size, damaged.size) and damaged == good.with_item_at(at, damaged[at]))
-    or has_extra_byte(damaged, good, at)
-    or has_extra_byte(good, damaged, at)
-}
-
 pub proof fn a_damaged_byte_never_gives_another_match(saved: SavedMatch, damaged: [u8], at: Int) {
   require is_damaged_at(saved.encode().bytes, damaged, at)
   claim if SavedMatch.decode(damaged) returns read_back { read_back == saved }
+
+  damage_shows(json.encode(saved), damaged, at)
 }
 
 pub fn SavedMatch.resume(self) -> App {

@@ -5,15 +5,19 @@ fn resume_text(text: Str) -> App { SavedMatch.decode(text).resume() }
 test "a match is saved as its play so far, which later versions have to read too" {
   var app = App.new(2, is_match: true)
   for _ in 0..3 { take_step(edit app) }
-  text = `{"valley":2,"seasons":[{"gates":[0,3,0],"releases":0}]}`
+  unsealed = `{"valley":2,"seasons":[{"gates":[0,3,0],"releases":0}]}`
+  text = `{"check":"233eeab100000037","match":` + unsealed + `,"game":"sluice"}`
   expect SavedMatch.of(app).encode() == text and resume_text(text) == app
+  expect resume_text(unsealed) == app
 }
 
 test "a gentle match is saved with its rivals" {
   var app = App.new(14, is_match: true, rivals: :gentle)
   for _ in 0..2 { take_step(edit app) }
-  text = `{"valley":14,"rivals":"gentle","seasons":[{"gates":[3,4],"releases":0}]}`
+  unsealed = `{"valley":14,"rivals":"gentle","seasons":[{"gates":[3,4],"releases":0}]}`
+  text = `{"check":"caf835a900000048","match":` + unsealed + `,"game":"sluice"}`
   expect SavedMatch.of(app).encode() == text and resume_text(text) == app
+  expect resume_text(unsealed) == app
 }
 
 test "stopping at any step of any match changes nothing" (
@@ -63,7 +67,7 @@ test "one damaged digit doesn't name another winner" {
 
   // This is season 1's last move, from a to b.
   (start, some(rest)) = text.cut_text("4,2,0]") else panic("it isn't in {text}")
-  expect resume_text("{start}4,2,1]{rest}") fails _
+  expect resume_text("{start}4,2,1]{rest}") fails :damaged
 }
 
 fn check_refused_or_same(damaged: [u8], app: App) {
@@ -86,9 +90,15 @@ test "a save with any one byte changed, added or lost is refused, or opens as th
 }
 
 test "a file that's cut short anywhere is refused" {
-  text = SavedMatch.of(match_after(2, seasons: 3)).encode()
+  saved = SavedMatch.of(match_after(2, seasons: 3))
+  (text, unsealed) = (saved.encode(), json.encode(saved))
   expect resume_text("") fails :empty
-  for end in 1..text.size { expect resume_text(text[..end]) fails :not_a_match }
+  for end in 1..unsealed.size { expect resume_text(unsealed[..end]) fails :not_a_match }
+
+  // With less than this, nothing says that it was a save.
+  start = `{"check":"`
+  for end in 1..start.size { expect resume_text(text[..end]) fails :not_a_match }
+  for end in start.size..text.size { expect resume_text(text[..end]) fails :damaged }
 }
 
 test "a file that isn't a saved match is refused" {
@@ -104,6 +114,7 @@ test "a file that isn't a saved match is refused" {
   )
 
   expect resume_text(text) fails :not_a_match
+  expect resume_text(seal(text)) fails :not_a_match
 }
 
 // In valley 2, you close a, Mara opens d and Osk opens a.
@@ -123,6 +134,7 @@ test "play that the rules don't allow is refused" {
   )
 
   expect resume_text(valley_2(seasons)) fails :illegal_play
+  expect resume_text(seal(valley_2(seasons))) fails :illegal_play
 }
 
 // In valley 1, the usual Osk opens with gate 0, and the gentle one with gate 6.

@@ -5,6 +5,7 @@ import ./field { Farmer, Harvests, no_sacks }
 import ./game { Game, turn_order }
 import ./match_file
 import ./samples { match_after, take_step }
+import ./saved_match { Flaw }
 import ./screens { GateShown, Screen }
 
 with Fs, Disk, FileInfo, FileControl = FakeDisk.new()
@@ -770,4 +771,21 @@ test "a file that's moved onto the match's is left alone, and saving goes on onc
   _ = Fs.files.swap_remove("match")
   expect not sitting.press(" ").contains("isn't saved")
   expect sit_down_to_file().state.app.game.moves.map(move => letter(move.gate)) == ['a', 'd']
+}
+
+// This is as an earlier version saved it. You have closed a.
+const unsealed_match = `{"valley":2,"seasons":[{"gates":[0],"releases":0}]}`
+
+test "a save with no seal opens, and is protected from its next save on" {
+  Fs.files["match"] = copy unsealed_match.bytes
+  var sitting = sit_down_to_file()
+  expect sitting.state.app.game.outlook().sacks == [31, 36, 0]
+  expect sitting.screen().contains("Mara opens d.") and Fs.files["match"] == unsealed_match.bytes
+
+  _ = sitting.press(" ")
+  expect sit_down_to_file().screen().contains("Osk opens a.")
+
+  // Without the seal, this would be the same match a move earlier.
+  Fs.files["match"] = Fs.files["match"].replace("[0,3]", "[0]")
+  expect sit_down_to_file() fails Flaw.damaged
 }
