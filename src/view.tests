@@ -789,3 +789,32 @@ test "a save with no seal opens, and is protected from its next save on" {
   Fs.files["match"] = Fs.files["match"].replace("[0,3]", "[0]")
   expect sit_down_to_file() fails Flaw.damaged
 }
+
+// Plays the match in the test's file plainly, to its last page.
+fn Sitting.finish_match(edit self) -> Text {
+  for _ in 0..2 {
+    _ = @finish('a', 'b')
+    expect @press("n").contains("Release 1/12")
+  }
+
+  @finish('a', 'b')
+}
+
+test "n and r ask before they replace a finished match" {
+  var sitting = sit_down_to_file(2)
+  last_page = sitting.finish_match()
+  expect last_page.contains("Mara wins the match") and sitting.totals() == [42, 101, 76]
+  before = copy Fs.files
+
+  for (key, answer) in [("n", "n"), ("r", escape)] {
+    question = sitting.press(key)
+    expect Fs.files == before
+    expect question.lines()[..23] == last_page.lines()[..23]
+    expect question.lines()[23] == " Replace this match?   y replace it   n keep it"
+    expect sitting.press("\r") == question
+    expect sitting.press(answer) == last_page and Fs.files == before
+  }
+
+  expect sitting.press("ry") == sit_down_to(App.new(2, is_match: true)).screen()
+  expect sit_down_to_file().state.app == App.new(2, is_match: true)
+}
