@@ -5,7 +5,7 @@ import ./field { Farmer, Harvests, no_sacks }
 import ./game { Game, turn_order }
 import ./match_file
 import ./samples { match_after, take_step }
-import ./saved_match { Flaw }
+import ./saved_match { Flaw, SavedMatch }
 import ./screens { GateShown, Screen }
 
 with Fs, Disk, FileInfo, FileControl = FakeDisk.new()
@@ -817,4 +817,69 @@ test "n and r ask before they replace a finished match" {
 
   expect sitting.press("ry") == sit_down_to(App.new(2, is_match: true)).screen()
   expect sit_down_to_file().state.app == App.new(2, is_match: true)
+}
+
+table Key | typed: Str {
+  n       | "n"
+  r       | "r"
+  y       | "y"
+  q       | "q"
+  a       | "a"
+  rules   | "?"
+  enter   | "\r"
+  escape  | "\x1b"
+}
+
+type Input = press(Key) | wait | resize(is_small: Bool)
+
+fn Sitting.give(edit self, input: Input) {
+  match input {
+    :press(key) => _ = @press(key.typed)
+    :wait => @session.advance(thinking_time)
+    :resize(is_small) => @session.resize(if is_small { (79, 24) } else { (80, 24) })
+  }
+
+  _ = @screen()
+}
+
+// A match is 146 steps. Its harvests come after 48, 97 and all of them.
+table Point      | steps: Size {
+  start          | 0
+  second_harvest | 97
+  last_release   | 145
+  last_page      | 146
+}
+
+// Opens a match on valley 2 that was played plainly up to this point.
+fn sit_down_at(point: Point) -> Sitting {
+  var app = App.new(2, is_match: true)
+  for _ in 0..point.steps { take_step(edit app) }
+  Fs.files["match"] = SavedMatch.of(app).encode().into_bytes()
+  sit_down_to_file()
+}
+
+fn has_all_play_of(later: SavedMatch, earlier: SavedMatch) -> Bool {
+  if later.valley != earlier.valley or later.seasons.size < earlier.seasons.size { return false }
+  for number, season in earlier.seasons {
+    now = later.seasons[number]
+    if now.gates.first_items(season.gates.size) != season.gates { return false }
+    if now.releases < season.releases { return false }
+  }
+
+  true
+}
+
+test "whatever is pressed, saved play only goes when y answers the question" (
+  point: Point,
+  inputs: List<Input>,
+) {
+  set_time_limit(120s)
+  var sitting = sit_down_at(point)
+  for input in inputs {
+    if sitting.session.has_quit() { break }
+    before = SavedMatch.decode(Fs.files["match"])
+    agrees = input == :press(:y) and sitting.screen().contains("Replace this match?")
+    sitting.give(input)
+    expect has_all_play_of(SavedMatch.decode(Fs.files["match"]), before) == not agrees
+  }
 }
