@@ -15,6 +15,7 @@ None.
 7. What the screen says a gate will do is what it does.
 8. Stopping never changes a match. However the program ends, even if it's killed while saving, the
    match resumes with nothing lost that was shown as saved, and the same moves give the same result.
+   The game never discards saved play unless I agree to replace it.
 9. Each farmer opens exactly one season of a match, and each season's sacks count exactly once.
 10. The usual rivals play move for move as they did before there were gentle ones.
 11. A game never overwrites anything in FILE that it didn't read or write there itself.
@@ -49,7 +50,10 @@ None.
   season's opening order says who opens each. The most sacks over all three wins.
 - A farmer's match outlook is their sacks from earlier seasons plus this season's outlook.
 - After a match's first two harvests, only n goes on. After the third, n starts a match on a new
-  valley and r one on this valley, and either replaces the match in FILE.
+  valley and r one on this valley. Either replaces the match in FILE, so it first asks "Replace this
+  match?", below the winner and the totals. y agrees, n or Esc goes back, and other keys do nothing,
+  except Ctrl-C. After a single season, nothing asks.
+- A window that's too small hides that question, which waits. Only q works there, as the window says.
 - Every move, release and new season of a match is saved before it's shown as done, so q doesn't ask.
 - A match resumes behind the page of rules, just as it was, except that the player's tried gate is
   let go and a release that was running starts again.

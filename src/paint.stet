@@ -47,9 +47,10 @@ pub fn centered(edit frame: Frame, middle: Int, row: Int, text: Str, style: Styl
   frame.put(middle - (text.char_count() - 1) / 2, row, text, style)
 }
 
-// Lists keys, each with what it does, on the bottom row.
-pub fn key_line(edit frame: Frame, keys: [(Text, Text)]) {
+// Lists keys, each with what it does, on the bottom row, after any question that they answer.
+pub fn key_line(edit frame: Frame, question: Str?, keys: [(Text, Text)]) {
   var runs = List<Run>()
+  if question is some(text) { runs.push(Run { text: "{text}   ", style: changed }) }
   for (key, action) in keys {
     runs.push(Run { text: key, style: plain })
     runs.push(Run { text: " {action}   ", style: faint })

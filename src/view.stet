@@ -13,8 +13,11 @@ import ./results
 const thinking_time = 1800ms
 const release_step_time = 100ms
 
+// Where to play after the last harvest.
+pub type Another = new_valley | same_valley
+
 // The game only goes on while the page is `game`.
-pub type Page = help | game | confirm_quit
+pub type Page = help | game | confirm_quit | confirm_replace(Another)
 
 // A single season has no file.
 pub data State { app: App, file: MatchFile? = none, page: Page = :help }
@@ -59,7 +62,7 @@ fn handle_events(edit state: State) {
     }
     :game => {
       if state.app.game.stage() is :harvest {
-        offer_another(edit state.app)
+        offer_another(edit state)
       } else {
         play(edit state.app)
       }
@@ -71,10 +74,20 @@ fn handle_events(edit state: State) {
       if ui.is_pressed(:char('q')) { ask_to_quit(edit state) }
     }
     :confirm_quit => take_answer(edit state)
+    :confirm_replace(another) => {
+      if ui.is_pressed(:char('y')) {
+        start_another(edit state.app, another)
+        if edit state.file is some(file) { file.keep_up(state.app) }
+        state.page = :game
+      }
+
+      if is_back_pressed() { state.page = :game }
+    }
   }
 }
 
 fn is_go_pressed() -> Bool { ui.is_pressed(:enter) or ui.is_pressed(:char(' ')) }
+fn is_back_pressed() -> Bool { ui.is_pressed(:char('n')) or ui.is_pressed(:escape) }
 
 // The q key is next to gate a's, so play that isn't saved isn't lost to one slip.
 fn ask_to_quit(edit state: State) {
@@ -89,7 +102,7 @@ fn ask_to_quit(edit state: State) {
 
 fn take_answer(edit state: State) {
   if ui.is_pressed(:char('y')) { ui.quit() }
-  if ui.is_pressed(:char('n')) or ui.is_pressed(:escape) { state.page = :game }
+  if is_back_pressed() { state.page = :game }
 }
 
 fn play(edit app: App) {
@@ -111,13 +124,27 @@ fn play(edit app: App) {
   }
 }
 
-fn offer_another(edit app: App) {
-  if app.is_between_seasons() {
-    if ui.is_pressed(:char('n')) { app.start_next_season() }
+fn offer_another(edit state: State) {
+  if state.app.is_between_seasons() {
+    if ui.is_pressed(:char('n')) { state.app.start_next_season() }
   } else {
-    if ui.is_pressed(:char('n')) { app = App.new(random_valley(), app.is_match, app.rivals) }
-    if ui.is_pressed(:char('r')) { app = App.new(app.valley_number, app.is_match, app.rivals) }
+    if ui.is_pressed(:char('n')) { ask_for_another(edit state, :new_valley) }
+    if ui.is_pressed(:char('r')) { ask_for_another(edit state, :same_valley) }
   }
+}
+
+// Another match would replace this one's result in the file.
+fn ask_for_another(edit state: State, another: Another) {
+  if state.app.is_match {
+    state.page = :confirm_replace(another)
+  } else {
+    start_another(edit state.app, another)
+  }
+}
+
+fn start_another(edit app: App, another: Another) {
+  valley_number = if another is :new_valley { random_valley() } else { app.valley_number }
+  app = App.new(valley_number, app.is_match, app.rivals)
 }
 
 fn draw_centered(edit frame: Frame, state: State) {
@@ -142,7 +169,9 @@ fn draw_centered(edit frame: Frame, state: State) {
     page.put(1, paint.message_row, "Give up this season?".pad_end(paint.columns), paint.changed)
   }
 
-  paint.key_line(edit page, keys(state))
+  // The totals and a warning take up the rows above, so this question goes before its keys.
+  question: Text? = if state.page is :confirm_replace(_) { "Replace this match?" } else { none }
+  paint.key_line(edit page, question, keys(state))
 
   // While the window is being resized, the frame can be smaller than the page for a pass.
   left = max(frame.columns - paint.columns, 0) / 2
@@ -162,6 +191,7 @@ fn keys(state: State) -> List<(Text, Text)> {
     :help => [("Enter", "play"), ("q", "quit")]
     :game => game_keys(state.app) + [("?", "rules"), ("q", "quit")]
     :confirm_quit => [("y", "quit"), ("n", "play on")]
+    :confirm_replace(_) => [("y", "replace it"), ("n", "keep it")]
   }
 }
 

@@ -604,10 +604,10 @@ test "the third harvest names the match's winners, and then r and n start anothe
     " Mara       48        51        57    156",
     " Osk        46        56        54    156",
   ]
-  expect sitting.press("r") == sit_down_to(App.new(35, is_match: true)).screen()
+  expect sitting.press("ry") == sit_down_to(App.new(35, is_match: true)).screen()
 
   Random.below.answer_next(40)
-  expect sit_down_to(finished).press("n") == sit_down_to(App.new(41, is_match: true)).screen()
+  expect sit_down_to(finished).press("ny") == sit_down_to(App.new(41, is_match: true)).screen()
 }
 
 // Starts or resumes the match in the test's file, and stays on the page of rules.
@@ -637,7 +637,7 @@ test "the steps that come by the clock are saved too" {
 
 test "a harvest page comes back as it was, and a new season or match is saved" {
   var sitting = sit_down_to_file(35)
-  for key in ["n", "n", each("n", "r")] {
+  for key in ["n", "n", each("ny", "ry")] {
     page = sitting.finish('a', 'b')
     expect sit_down_to_file().screen() == page
     expect sitting.press(key).contains("Release 1/12")
@@ -649,16 +649,11 @@ test "a harvest page comes back as it was, and a new season or match is saved" {
 
 test "after a gentle match, r and n start gentle matches, which are saved as gentle" {
   var sitting = sit_down_to_file(2, :gentle)
-  for _ in 0..2 {
-    _ = sitting.finish('a', 'b')
-    _ = sitting.press("n")
-  }
-
-  expect sitting.finish('a', 'b').contains("Mara wins the match, with 182 sacks.")
+  expect sitting.finish_match().contains("Mara wins the match, with 182 sacks.")
 
   (key, valley_number) = each(("r", u64(2)), ("n", u64(41)))
   if key == "n" { Random.below.answer_next(40) }
-  _ = sitting.press(key)
+  _ = sitting.press("{key}y")
   var resumed = sit_down_to_file()
   expect resumed.state.app == App.new(valley_number, is_match: true, rivals: :gentle)
   expect resumed.state.app == sitting.state.app
@@ -882,4 +877,30 @@ test "whatever is pressed, saved play only goes when y answers the question" (
     sitting.give(input)
     expect has_all_play_of(SavedMatch.decode(Fs.files["match"]), before) == not agrees
   }
+}
+
+test "while it asks whether to replace a match, other keys do nothing" {
+  var sitting = sit_down_at(:last_page)
+  question = sitting.press(each("n", "r"))
+  for key in ["\r", " ", "q", "?", "r", "a", "Y", up] { expect sitting.press(key) == question }
+  expect sitting.wait(3s) == question and not sitting.session.has_quit()
+}
+
+test "in a window that's too small, the question waits unanswered" {
+  var sitting = sit_down_at(:last_page)
+  question = sitting.press("n")
+  sitting.session.resize((79, 24))
+  expect sitting.press(each("y", "n")).contains("Paused.")
+  sitting.session.resize((80, 24))
+  expect sitting.screen() == question
+}
+
+test "y doesn't replace what was changed elsewhere, and the warning stays in view as it asks" {
+  var sitting = sit_down_at(:last_release)
+  Fs.files["match"] = copy "hello".bytes
+  question = sitting.press(" r")
+  expect question.contains(changed_elsewhere) and question.contains("Replace this match?")
+  board = sitting.press("y")
+  expect board.contains("Season 1/3") and board.contains(changed_elsewhere)
+  expect Fs.files["match"] == "hello".bytes
 }
