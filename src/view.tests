@@ -1,4 +1,5 @@
 // A Session runs the view with no terminal. You move first in valley 2, and Osk does in valley 3.
+import io
 import system { FakeDisk }
 import ./computer { Rivals }
 import ./field { Farmer, Harvests, no_sacks }
@@ -611,8 +612,8 @@ test "the third harvest names the match's winners, and then r and n start anothe
 }
 
 // Starts or resumes the match in the test's file, and stays on the page of rules.
-fn open_file(valley_number: u64? = none, rivals: Rivals = :usual) -> Sitting {
-  (app, file) = match_file.open("match", valley_number, rivals)
+fn open_file(valley_number: u64? = none, rivals: Rivals = :usual, path: Path = "match") -> Sitting {
+  (app, file) = match_file.open(path, valley_number, rivals)
   var sitting = Sitting { state: State { app, file }, session: ui.Session.new((80, 24)) }
   expect sitting.screen().contains("Turns at the Sluice")
   sitting
@@ -903,4 +904,34 @@ test "y doesn't replace what was changed elsewhere, and the warning stays in vie
   board = sitting.press("y")
   expect board.contains("Season 1/3") and board.contains(changed_elsewhere)
   expect Fs.files["match"] == "hello".bytes
+}
+
+test "q saves a match that ended while its folder was away" {
+  io.make_folders("saves")
+  var sitting = open_file(2, path: "saves/match")
+  io.rename("saves", "away")
+  _ = sitting.press("\r")
+  _ = sitting.finish_match()
+  expect sitting.press("q").contains("The match isn't saved. Quit anyway?")
+  _ = sitting.press("n")
+
+  io.rename("away", "saves")
+  _ = sitting.press("q")
+  expect sitting.session.has_quit()
+  var resumed = open_file(path: "saves/match")
+  expect resumed.press("\r").contains("Mara wins the match") and resumed.totals() == [42, 101, 76]
+}
+
+test "q saves a match whose file was removed, and asks if its folder was" {
+  Fs.files["saves/match"] = copy unsealed_match.bytes
+  var sitting = open_file(path: "saves/match")
+  io.remove("saves/match")
+  _ = sitting.press("q")
+  expect sitting.session.has_quit() and Fs.files.has("saves/match")
+
+  var resumed = open_file(path: "saves/match")
+  expect resumed.state.app == sitting.state.app and resumed.press("\r").contains("Mara opens d.")
+  io.remove_tree("saves")
+  expect resumed.press("?q").contains("The match isn't saved. Quit anyway?")
+  expect not resumed.session.has_quit()
 }
