@@ -935,3 +935,47 @@ test "q saves a match whose file was removed, and asks if its folder was" {
   expect resumed.press("?q").contains("The match isn't saved. Quit anyway?")
   expect not resumed.session.has_quit()
 }
+
+type Mishap = step | remove | put_hello | fill_disk(Bool)
+
+fn file_holds(app: App) -> Bool {
+  saved = SavedMatch.decode(Fs.files.get("match") else return false) catch _ { return false }
+  saved == SavedMatch.of(app)
+}
+
+test "whatever has happened, q quits just if the file holds the match, or can be made to" (
+  point: Point,
+  mishaps: List<Mishap>,
+  is_on_rules: Bool,
+  is_small: Bool,
+) {
+  set_time_limit(120s)
+  var sitting = sit_down_at(point)
+  for mishap in mishaps {
+    match mishap {
+      :step => take_step(edit sitting.state.app)
+      :remove => _ = Fs.files.swap_remove("match")
+      :put_hello => Fs.files["match"] = copy "hello".bytes
+      :fill_disk(is_full) => Fs.free_bytes = if is_full { 0 } else { 1_000_000 }
+    }
+
+    _ = sitting.screen()
+  }
+
+  if is_on_rules { _ = sitting.press("?") }
+  sitting.give(:resize(is_small))
+  shown = copy sitting.state.app
+  before = copy Fs.files
+  is_taken = before.get("match") == "hello".bytes
+  needs_no_save = file_holds(shown)
+  can_save = Fs.free_bytes > 0 and not is_taken
+
+  page = sitting.press("q")
+  expect sitting.session.has_quit() == (needs_no_save or can_save)
+  expect sitting.session.has_quit() == file_holds(shown)
+  if needs_no_save or not can_save { expect Fs.files == before }
+  if not sitting.session.has_quit() {
+    warning = if is_taken { changed_elsewhere } else { "The match isn't saved." }
+    expect page.contains("{warning} Quit anyway?")
+  }
+}
