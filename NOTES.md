@@ -54,7 +54,7 @@ None.
   match?", below the winner and the totals. y agrees, n or Esc goes back, and other keys do nothing,
   except Ctrl-C. After a single season, nothing asks.
 - A window that's too small hides that question, which waits. Only q works there, as the window says.
-- Every move, release and new season of a match is saved before it's shown as done, so q doesn't ask.
+- Every move, release and new season of a match is saved before it's shown as done.
 - A match resumes behind the page of rules, just as it was, except that the player's tried gate is
   let go and a release that was running starts again.
 - A match is saved with its rivals, and resumes with them, so a gentle one needs no `--gentle`. A FILE
@@ -75,5 +75,7 @@ None.
 - Two games' saves take turns, and one that has waited five seconds for its turn fails. If both start
   on a missing FILE at once, the slower one resumes the match that the other started.
 - If a later save fails, FILE keeps the last good one and play goes on. Until one succeeds, every
-  page says that the match isn't saved and q asks first, even in a window that's too small.
-- A failed save is only tried again at the next move, release or new season.
+  page says that the match isn't saved, even in a window that's too small.
+- In a match, wherever q works, it first looks whether FILE holds the match as shown, whoever saved
+  it, and saves it if not. If FILE then holds it, the game quits. Otherwise it warns and asks.
+- What a failed save left in FILE might not outlast a power cut, so q saves that again.

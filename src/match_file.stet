@@ -23,6 +23,7 @@ pub type MatchFile {
   own: List<List<u8>>,
   pub readonly status: Status = :saved,
 }
+  claim not @own.is_empty()
 
 pub data OtherValley { saved: u64, given: u64 }
 pub data NotGentle {}
@@ -94,19 +95,47 @@ pub fn MatchFile.keep_up(edit self, app: App) {
     save_over returned _
   }
 
+  claim before MatchFile.save(_, saved) { saved == SavedMatch.of(app) }
+
+  now = SavedMatch.of(app)
+  if now != @latest { @save(now) }
+}
+
+// Looks at the file, whatever the last save did, and saves the match unless it's there.
+pub fn MatchFile.make_sure(edit self, app: App) {
+  // The match only counts as saved if it has just been read from the file, or written to it.
+  claim if @status is :saved {
+    save_over returned _ or last SavedMatch.decode returned found and found == SavedMatch.of(app)
+  }
+
+  claim before SavedMatch.decode(contents) {
+    last read_if_there returned found and found == contents
+  }
+
+  claim before MatchFile.save(_, saved) { saved == SavedMatch.of(app) }
+
+  now = SavedMatch.of(app)
+  is_there = @safely_holds(now) catch _ { false }
+  if is_there { @status = :saved } else { @save(now) }
+}
+
+// What a failed save left can be read, but might not outlast a power cut.
+fn MatchFile.safely_holds(self, saved: SavedMatch) -> Bool {
+  contents = read_if_there(@path) else return false
+  not @own[1..].has(contents) and SavedMatch.decode(contents) == saved
+}
+
+fn MatchFile.save(edit self, saved: SavedMatch) {
+  claim @latest == saved and (@status is :saved) == (save_over returned _)
   claim before save_over(path, own, contents) {
-    identical(path, old @path) and own == old @own and contents == SavedMatch.of(app).encode().bytes
+    identical(path, old @path) and own == old @own and contents == saved.encode().bytes
   }
 
   // Only what this game writes becomes its own.
-  claim every bytes in @own {
-    (old @own).has(bytes) or bytes == SavedMatch.of(app).encode().bytes
-  }
+  claim every bytes in @own { (old @own).has(bytes) or bytes == saved.encode().bytes }
 
-  now = SavedMatch.of(app)
-  if now == @latest { return }
-  @latest = now
-  contents = now.encode().into_bytes()
+  @latest = saved
+  contents = saved.encode().into_bytes()
   save_over(@path, @own, contents) catch e {
     is_changed = e.reason is :changed | :too_large | :is_folder | :not_file
     @status = if is_changed { :changed_elsewhere } else { :failed }

@@ -55,6 +55,38 @@ test "wherever a save fails, the next one doesn't take it for a change from else
   expect file.status is :saved and open("match", none).0 == app
 }
 
+test "wherever a save fails, making sure puts the match safely on the disk" {
+  var (app, file) = open("match", 2)
+  Fs.failing_changes = [each(0..8)]
+  take_step(edit app)
+  file.keep_up(app)
+
+  Fs.failing_changes = []
+  file.make_sure(app)
+  Disk.restart(each(0..10))
+  expect file.status is :saved and open("match", none).0 == app
+}
+
+test "the same move in another game is a change from elsewhere, but the file does hold the match" {
+  var (app, one) = open("match", 2)
+  var other = open("match", 2).1
+  take_step(edit app)
+  one.keep_up(app)
+  other.keep_up(app)
+  expect one.status is :saved and other.status is :changed_elsewhere
+
+  changes = Fs.changes_tried
+  other.make_sure(app)
+  expect other.status is :saved and Fs.changes_tried == changes
+}
+
+test "making sure of a match with no seal writes nothing" {
+  Fs.files["match"] = copy `{"valley":2,"seasons":[{"gates":[0],"releases":0}]}`.bytes
+  var (app, file) = open("match", none)
+  file.make_sure(app)
+  expect file.status is :saved and Fs.changes_tried == 0
+}
+
 test "a folder, a pipe or a huge file in the match's place is a change from elsewhere" {
   var (app, file) = open("match", 2)
   io.remove("match")

@@ -38,16 +38,15 @@ pub fn show(edit state: State) {
 
 // The warning comes first, since the window may have no room for the rest.
 fn show_paused(edit state: State) {
-  needs = "Paused. The valley needs a window of {paint.columns} by {paint.rows}, or q quits."
-  if not state.is_unsaved_match() {
-    ui.text(needs)
-    if ui.is_pressed(:char('q')) { ui.quit() }
-  } else if state.page is :confirm_quit {
+  if state.is_unsaved_match() and state.page is :confirm_quit {
     ui.text("{warning(state)} y quits, n doesn't.")
-    take_answer(edit state)
-  } else {
-    ui.text("{warning(state)} {needs}")
-    if ui.is_pressed(:char('q')) { ask_to_quit(edit state) }
+    return take_answer(edit state)
+  }
+
+  needs = "Paused. The valley needs a window of {paint.columns} by {paint.rows}, or q quits."
+  ui.text(if state.is_unsaved_match() { "{warning(state)} {needs}" } else { needs })
+  if ui.is_pressed(:char('q')) {
+    if state.file is none { ui.quit() } else { ask_to_quit(edit state) }
   }
 }
 
@@ -91,6 +90,8 @@ fn is_back_pressed() -> Bool { ui.is_pressed(:char('n')) or ui.is_pressed(:escap
 
 // The q key is next to gate a's, so play that isn't saved isn't lost to one slip.
 fn ask_to_quit(edit state: State) {
+  if edit state.file is some(file) { file.make_sure(state.app) }
+
   game = state.app.game
   would_lose_play = match state.file {
     some(file) => file.status is not :saved

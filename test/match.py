@@ -100,6 +100,17 @@ def lose_the_folder_for_a_move():
     game.quit()
 
 
+def save_on_quitting():
+    game = Sitting("--match", "removed", "2")
+    game.press("a\r?", "Turns at the Sluice")
+    os.remove("removed")
+    game.quit()
+
+    game = Sitting("--match", "removed")
+    assert "closed a" in game.screen()
+    game.quit()
+
+
 def leave_what_takes_the_files_place():
     game = Sitting("--match", "taken", "2")
     os.mkfifo("intruder")
@@ -130,5 +141,6 @@ kill_after_every_step("usual", [], "Mara wins the match, with 101 sacks.",
 kill_after_every_step("gentle", ["--gentle"], "Mara wins the match, with 182 sacks.",
                       "You 51 47 47 145\nMara 64 58 60 182\nOsk 54 51 43 148")
 lose_the_folder_for_a_move()
+save_on_quitting()
 leave_what_takes_the_files_place()
 refuse_what_is_no_match()
