@@ -42,7 +42,7 @@ pub fn open(path: Path, valley_number: u64?, rivals: Rivals = :usual) -> (App, M
   // Whoever asks for gentle rivals never gets the usual ones.
   claim if succeeds and rivals is :gentle { result.0.rivals is :gentle }
 
-  if not io.exists(path) {
+  if io.stat(path) is none {
     fresh = App.new(valley_number else random_valley(), is_match: true, rivals: rivals)
 
     // If another game has just started one there, that's the match to resume.

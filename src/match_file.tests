@@ -170,3 +170,15 @@ test "a step is saved just if the file is missing, or as that game left it" (eve
     }
   }
 }
+
+test "a link to a missing file starts a match there, which resumes and saves through it" {
+  io.make_folders("saves")
+  file_details.make_symlink("saves/match", "link")
+  expect open("link", 2).0 == App.new(2, is_match: true)
+
+  var (app, file) = open("link", none)
+  take_step(edit app)
+  file.keep_up(app)
+  expect file.status is :saved and open("saves/match", none).0 == app
+  expect file_details.link_target("link") == "saves/match".bytes
+}
