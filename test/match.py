@@ -136,6 +136,14 @@ def refuse_what_is_no_match():
         assert name in run.stderr
 
 
+def refuse_a_link_into_a_missing_folder():
+    os.symlink("nowhere/match", "link")
+    run = subprocess.run([PROGRAM, "--match", "link"], capture_output=True, text=True, timeout=10)
+    assert (run.returncode, run.stdout) == (1, ""), run
+    assert run.stderr == 'sluice: "link": no such file or folder\n', run
+    assert os.readlink("link") == "nowhere/match"
+
+
 kill_after_every_step("usual", [], "Mara wins the match, with 101 sacks.",
                       "You 13 14 15 42\nMara 17 38 46 101\nOsk 29 27 20 76")
 kill_after_every_step("gentle", ["--gentle"], "Mara wins the match, with 182 sacks.",
@@ -144,3 +152,4 @@ lose_the_folder_for_a_move()
 save_on_quitting()
 leave_what_takes_the_files_place()
 refuse_what_is_no_match()
+refuse_a_link_into_a_missing_folder()
