@@ -1,6 +1,6 @@
 #!/usr/bin/env python3
 """Plays matches through the built program, PROGRAM, on a real terminal and a real disk."""
-import fcntl, os, pathlib, pty, re, select, shutil, struct, subprocess, termios
+import contextlib, fcntl, os, pathlib, pty, re, select, shutil, struct, subprocess, termios
 
 PROGRAM = os.environ["PROGRAM"]
 
@@ -45,9 +45,14 @@ class Sitting:
         self.wait_for(expected)
 
     def quit(self):
+        """Messages on standard error are held until the screen is given back. There should be none."""
         os.write(self.terminal, b"q")
         assert self.process.wait(10) == 0
+        with contextlib.suppress(OSError):  # Linux ends a terminal's output with an error.
+            while more := os.read(self.terminal, 65536):
+                self.output += more
         os.close(self.terminal)
+        assert self.output.endswith(b"\x1b[?1049l"), self.output[-200:]
 
     def kill(self):
         self.process.kill()
@@ -144,6 +149,33 @@ def refuse_a_link_into_a_missing_folder():
     assert os.readlink("link") == "nowhere/match"
 
 
+def treat_a_link_as_what_it_leads_to(name, *targets):
+    """Each target is a link to the next. The last is a file in NAME/saves, which comes and goes."""
+    os.mkdir(name)
+    links = [f"{name}/link", *(f"{name}/{target}" for target in targets[:-1])]
+    for link, target in zip(links, targets):
+        os.symlink(target, link)
+
+    run = subprocess.run([PROGRAM, "--match", links[0]], capture_output=True, text=True, timeout=10)
+    refusal = f'sluice: "{links[0]}": no such file or folder\n'
+    assert (run.returncode, run.stdout, run.stderr) == (1, "", refusal), run
+
+    os.makedirs(f"{name}/saves/2027")
+    Sitting("--match", links[0], "2").quit()
+
+    game = Sitting("--match", links[0])
+    os.rename(f"{name}/saves", f"{name}/away")
+    game.press("a\rq", "The match isn't saved. Quit anyway?")
+    os.rename(f"{name}/away", f"{name}/saves")
+    game.press("n?", "Turns at the Sluice")
+    game.quit()
+
+    game = Sitting("--match", os.path.realpath(links[0]))
+    assert "closed a" in game.screen()
+    game.quit()
+    assert [os.readlink(link) for link in links] == list(targets)
+
+
 kill_after_every_step("usual", [], "Mara wins the match, with 101 sacks.",
                       "You 13 14 15 42\nMara 17 38 46 101\nOsk 29 27 20 76")
 kill_after_every_step("gentle", ["--gentle"], "Mara wins the match, with 182 sacks.",
@@ -153,3 +185,8 @@ save_on_quitting()
 leave_what_takes_the_files_place()
 refuse_what_is_no_match()
 refuse_a_link_into_a_missing_folder()
+treat_a_link_as_what_it_leads_to("near", "saves/match")
+treat_a_link_as_what_it_leads_to("deep", "saves/2027/match")
+treat_a_link_as_what_it_leads_to("around", "../around/saves/match")
+treat_a_link_as_what_it_leads_to("absolute", os.path.abspath("absolute/saves/match"))
+treat_a_link_as_what_it_leads_to("chain", "second", "third", "saves/match")
