@@ -65,6 +65,8 @@ None.
   and FILE stays as it was.
 - Any edit of a save counts as damage, even a newline at its end. Earlier versions of the game can't
   open a save that has the check.
+- A FILE that's a symbolic link stands for the file that it leads to, and stays a link. If that file's
+  folder is missing, it's refused with "no such file or folder", or in play the save fails.
 - A saved match that can be read but not written opens, and warns when a save fails.
 - A pipe, a device, a folder or a file of over a megabyte isn't a saved match, and isn't read.
 - A saved move of Mara's or Osk's that they wouldn't have chosen is play that the rules don't allow.

@@ -1,4 +1,5 @@
 // The file that a match is kept in.
+import file_details
 import io
 import ./app { App, random_valley }
 import ./computer { Rivals }
@@ -75,6 +76,8 @@ fn save_over(path: Path, own: [List<u8>], contents: [u8]) {
   claim if succeeds { io.update returned _ }
   claim before io.update(updated, _, _, _) { identical(updated, path) }
 
+  if io.stat(path) is none { check_missing_file(path) }
+
   io.update(path, max_bytes, time_for_turn, found => {
     // Nothing is overwritten that isn't this game's own.
     claim if succeeds {
@@ -84,6 +87,14 @@ fn save_over(path: Path, own: [List<u8>], contents: [u8]) {
     if found is some(bytes) and not own.has(bytes) { fail io.error(path, :changed) }
     copy contents
   })
+}
+
+// Fails with `missing` if the path is a link into a missing folder. The runtime denies those, and
+// in a save it also prints a message of its own. The path that the link leads to is never used.
+fn check_missing_file(path: Path) {
+  _ = file_details.resolve_link(path) catch io.Error { reason: :denied, .. } {
+    fail io.error(path, :missing)
+  }
 }
 
 // Saves the match if there has been a move, a release or a new season since the last try.
