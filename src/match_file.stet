@@ -5,7 +5,7 @@ import ./app { App, random_valley }
 import ./computer { Rivals }
 import ./saved_match { Flaw, SavedMatch }
 
-// A whole match takes under 500 bytes. This keeps some other file, which may be huge, from being
+// A whole match takes about 500 bytes. This keeps some other file, which may be huge, from being
 // read into memory just to be refused.
 const max_bytes = 1_000_000
 
@@ -76,7 +76,12 @@ fn save_over(path: Path, own: [List<u8>], contents: [u8]) {
   claim if succeeds { io.update returned _ }
   claim before io.update(updated, _, _, _) { identical(updated, path) }
 
-  if io.stat(path) is none { check_missing_file(path) }
+  match io.stat(path) {
+    some(stat) => if stat.kind is not :file or stat.size > max_bytes {
+      fail io.error(path, :changed)
+    }
+    none => check_missing_file(path)
+  }
 
   io.update(path, max_bytes, time_for_turn, found => {
     // Nothing is overwritten that isn't this game's own.
@@ -148,7 +153,7 @@ fn MatchFile.save(edit self, saved: SavedMatch) {
   @latest = saved
   contents = saved.encode().into_bytes()
   save_over(@path, @own, contents) catch e {
-    is_changed = e.reason is :changed | :too_large | :is_folder | :not_file
+    is_changed = e.reason is :changed
     @status = if is_changed { :changed_elsewhere } else { :failed }
 
     // A save that fails as it's synced has already replaced the file.

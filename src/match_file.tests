@@ -87,12 +87,13 @@ test "making sure of a match with no seal writes nothing" {
   expect file.status is :saved and Fs.changes_tried == 0
 }
 
-test "a folder, a pipe or a huge file in the match's place is a change from elsewhere" {
+test "a folder, a pipe, a device or a huge file in the match's place is a change from elsewhere" {
   var (app, file) = open("match", 2)
   io.remove("match")
-  match each(0..3) {
+  match each(0..4) {
     0 => io.make_folders("match")
     1 => file_details.make_pipe("match", 0o600)
+    2 => file_details.make_symlink("/dev/null", "match")
     else => io.save("match", List.filled(max_bytes + 1, u8(0)))
   }
 
