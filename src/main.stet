@@ -15,6 +15,7 @@ import ./view
 // Nothing is written without a look at what it would replace.
 claim never uses files except [files.read, io.update]
 claim never uses io.update except [match_file.save_over]
+claim never uses match_file.save_over except [match_file.open, match_file.MatchFile.save]
 
 // Share a canal with two computer farmers, and bring in the best harvest.
 data Options {

@@ -26,6 +26,11 @@ pub type MatchFile {
 }
   claim not @own.is_empty()
 
+  // Nothing but a save that this game has tried becomes its own.
+  claim every method {
+    every bytes in @own { (old @own).has(bytes) or bytes == @latest.encode().bytes }
+  }
+
 pub data OtherValley { saved: u64, given: u64 }
 pub data NotGentle {}
 
@@ -146,9 +151,6 @@ fn MatchFile.save(edit self, saved: SavedMatch) {
   claim before save_over(path, own, contents) {
     identical(path, old @path) and own == old @own and contents == saved.encode().bytes
   }
-
-  // Only what this game writes becomes its own.
-  claim every bytes in @own { (old @own).has(bytes) or bytes == saved.encode().bytes }
 
   @latest = saved
   contents = saved.encode().into_bytes()
