@@ -1,7 +1,9 @@
 # Notes
 
 ## Open questions
-None.
+- Should q work if the window is made too small while "Replace this match?" is asked? Other keys are
+  to do nothing then, but that window hides the question and says that q quits. Here q works, the
+  question waits, and y does nothing until it's in view again.
 
 ## Rules that must always hold
 1. No water is lost or invented. Every unit that's released ends in a field or the drain.
@@ -53,7 +55,6 @@ None.
   valley and r one on this valley. Either replaces the match in FILE, so it first asks "Replace this
   match?", below the winner and the totals. y agrees, n or Esc goes back, and other keys do nothing,
   except Ctrl-C. After a single season, nothing asks.
-- A window that's too small hides that question, which waits. Only q works there, as the window says.
 - Every move, release and new season of a match is saved before it's shown as done.
 - A match resumes behind the page of rules, just as it was, except that the player's tried gate is
   let go and a release that was running starts again.
