@@ -24,9 +24,10 @@ proof fn changed_byte_shows(good: [u8], body: [u8], damaged: [u8], found: [u8], 
   claim found == body
 
   if head_size <= at < head_size + body.size {
-    // Both bodies would have the same CRC, which one changed byte rules out.
     head_has_check(found, body)
     prove found == body.with_item_at(at - head_size, damaged[at])
+
+    // Both bodies would have the same CRC, which one changed byte rules out.
     crc.crc32_shows_change(0, body, at - head_size, damaged[at])
   }
 }
@@ -38,7 +39,6 @@ proof fn extra_byte_shows(longer: [u8], long_body: [u8], shorter: [u8], short_bo
   if has_extra_byte(longer, shorter, at) {
     // An extra byte in the head would shift its last two, which differ.
     prove longer[head_size - 1] == ':' and shorter[head_size - 1] == ':'
-    prove longer[..head_size] == shorter[..head_size]
 
     // So the heads are the same, and both bodies would have the same size.
     head_has_check(long_body, short_body)
