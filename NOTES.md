@@ -76,7 +76,8 @@
   there. Anything else is left alone. That's a failed save, whose warning adds "FILE was changed
   elsewhere", even if another game only made the same move first.
 - Two games' saves take turns, and one that has waited five seconds for its turn fails. If both start
-  on a missing FILE at once, the slower one resumes the match that the other started.
+  on a missing FILE at once, the slower one resumes the match that the other started, or after that
+  wait is refused as busy.
 - If a later save fails, FILE keeps the last good one and play goes on. Until one succeeds, every
   page says that the match isn't saved, even in a window that's too small.
 - In a match, wherever q works, it first looks whether FILE holds the match as shown, whoever saved

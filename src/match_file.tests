@@ -87,6 +87,30 @@ test "making sure of a match with no seal writes nothing" {
   expect file.status is :saved and Fs.changes_tried == 0
 }
 
+type Suspended {}
+
+// Runs `meanwhile` in the middle of another game's save, which never ends.
+fn during_another_save(path: Path, meanwhile: fn()) {
+  io.save_with(path, _ => {
+    meanwhile()
+    fail Suspended {}
+  }) catch Suspended(_) {}
+}
+
+test "a game that's stuck in a save holds another up for five seconds, and costs it no play" {
+  var (app, file) = open("match", 2)
+  take_step(edit app)
+  start = Clock.monotonic()
+  during_another_save("match", () => file.keep_up(app))
+  expect file.status is :failed and 5s <= Clock.monotonic() - start < 6s
+
+  file.make_sure(app)
+  expect file.status is :saved and open("match", none).0 == app
+
+  during_another_save("new", () => { expect open("new", 2) fails io.Error { reason: :busy, .. } })
+  expect not Fs.files.has("new")
+}
+
 test "a folder, a pipe, a device or a huge file in the match's place is a change from elsewhere" {
   var (app, file) = open("match", 2)
   io.remove("match")

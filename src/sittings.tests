@@ -1,4 +1,5 @@
 // These tests run the real main on a simulated machine, where it can be stopped and started again.
+import sim
 import extra/tui
 import server/scenarios { HostProcess, power_loss, read_file, run_command, start_command, wait }
 import ./main
@@ -145,11 +146,16 @@ test "with two games on one file, the first to save keeps it" with scenarios {
   })
 }
 
+// A game that's held up for five seconds in a save costs the other its turn. match_file tests that.
+const longest_pause = 200ms
+
 test "of two games that save at once, one is saved whole and the other warns" with scenarios {
   set_time_limit(120s)
   on_a_machine(() => {
     games = [sit_down("--match saved 2"), sit_down("--match saved")]
     simulate(only: [], () => {
+      sim.set_max_delay(longest_pause)
+
       // Each then pauses on the rules, so that there's time for the slower one's save to end.
       games[0].type_text("a\r?")
       games[1].type_text("b\r?")
@@ -168,6 +174,7 @@ test "two games that start at once on a missing file play one match" with scenar
   set_time_limit(120s)
   on_a_machine(() => {
     games = simulate(only: [], () => {
+      sim.set_max_delay(longest_pause)
       started = List.filled_by(2, _ => start_command("--match saved", has_terminal: true))
       wait(10s)
       started
