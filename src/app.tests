@@ -1,7 +1,5 @@
 import ./canal_map { letter }
-import ./samples { match_after, take_step }
-
-fn totals(app: App) -> Harvests { app.with_banked(app.game.harvests()) }
+import ./samples { match_after, take_step, totals }
 
 test "a match is three seasons, each opened by another farmer, and the most sacks in all wins" {
   app = match_after(2, seasons: 3)

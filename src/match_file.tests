@@ -1,6 +1,6 @@
 import file_details
 import system { FakeDisk }
-import ./samples { take_step }
+import ./samples { take_step, unsealed_match }
 
 with Fs, Disk, FileInfo, FileControl = FakeDisk.new()
 
@@ -81,7 +81,7 @@ test "the same move in another game is a change from elsewhere, but the file doe
 }
 
 test "making sure of a match with no seal writes nothing" {
-  Fs.files["match"] = copy `{"valley":2,"seasons":[{"gates":[0],"releases":0}]}`.bytes
+  Fs.files["match"] = copy unsealed_match.bytes
   var (app, file) = open("match", none)
   file.make_sure(app)
   expect file.status is :saved and Fs.changes_tried == 0

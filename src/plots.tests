@@ -1,4 +1,5 @@
 import ./generator { generate }
+import ./screens { single_spaced }
 
 fn drawn(game: Game, canal: Canal) -> List<Text> {
   var frame = paint.blank((paint.columns, paint.rows))
@@ -31,14 +32,14 @@ test "each plot shows its owner, its crop, its water and its want" {
 
   // Gate b is closed, so the 26 units ran 7, 6, 0, 0, 0, 0, 3, 0, 4 and 6.
   lines = drawn(game, game.canal)
-  expect lines[0].words().list().join(" ") == "Osk Mara Mara You Osk You Mara drain Osk You"
-  expect lines[3].words().list().join(" ") == "beans beans rice wheat wheat beans wheat rice rice"
-  expect lines[4].words().list().join(" ") == "7/12 6/12 0/36 0/26 0/26 0/12 3/26 0 4/36 6/36"
+  expect single_spaced(lines[0]) == "Osk Mara Mara You Osk You Mara drain Osk You"
+  expect single_spaced(lines[3]) == "beans beans rice wheat wheat beans wheat rice rice"
+  expect single_spaced(lines[4]) == "7/12 6/12 0/36 0/26 0/26 0/12 3/26 0 4/36 6/36"
 }
 
 test "a preview shows where each field would be heading" {
   game = Game.new(generate(3))
   shut = game.canal.toggled(1).toggled(2).toggled(3)
-  expect drawn(game, shut)[5].replace("→", "").words().list().join(" ")
+  expect single_spaced(drawn(game, shut)[5].replace("→", ""))
     == "0 {game.releases.sum()} 0 0 0 0 0 0 0"
 }

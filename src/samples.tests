@@ -2,8 +2,15 @@
 import ./app { App }
 import ./canal { Canal, Gate }
 import ./computer { Rivals }
-import ./field { Farmer, Field }
+import ./field { Farmer, Field, Harvests }
 import ./valley { Valley }
+
+// A season is 36 moves and 12 releases, and starting the next one is a step too.
+pub const steps_per_season = 36 + 12
+pub const steps_per_match = 3 * steps_per_season + 2
+
+// A match on valley 2 as an earlier version saved it, with no seal. You have closed a.
+pub const unsealed_match = `{"valley":2,"seasons":[{"gates":[0],"releases":0}]}`
 
 // One junction, whose gates 0 to 2 lead to a field of yours, Mara's and Osk's, and whose gate 3
 // leads to the drain. All are open, and each release is 12 units.
@@ -29,3 +36,6 @@ pub fn match_after(valley_number: u64, seasons: Size, rivals: Rivals = :usual) -
   while app.seasons().count(season => season.stage() is :harvest) < seasons { take_step(edit app) }
   app
 }
+
+// Returns each farmer's sacks over all the seasons so far.
+pub fn totals(app: App) -> Harvests { app.with_banked(app.game.harvests()) }

@@ -1,4 +1,4 @@
-import ./samples { match_after, take_step }
+import ./samples { match_after, steps_per_match, take_step, totals }
 
 fn resume_text(text: Str) -> App { SavedMatch.decode(text).resume() }
 
@@ -27,9 +27,8 @@ test "stopping at any step of any match changes nothing" (
 ) {
   for rivals in Rivals.all {
     var app = App.new(valley_number, is_match: true, rivals: rivals)
-
-    // A match is 108 moves, 36 releases and 2 new seasons.
-    for step in 0..Int(stop_after) % 147 { take_step(edit app, Int(choices[step / 4 % 36])) }
+    steps = Int(stop_after) % (steps_per_match + 1)
+    for step in 0..steps { take_step(edit app, Int(choices[step / 4 % 36])) }
     expect resume_text(SavedMatch.of(app).encode()) == app
   }
 }
@@ -38,7 +37,7 @@ test "a match that's resumed after every step ends as one that never stopped" {
   set_time_limit(120s)
   rivals = each(Rivals.all)
   var app = App.new(2, is_match: true, rivals: rivals)
-  for _ in 0..146 {
+  for _ in 0..steps_per_match {
     take_step(edit app)
     resumed = resume_text(SavedMatch.of(app).encode())
     expect resumed == app
@@ -62,8 +61,7 @@ test "a tried gate is let go, and a release that was running starts again" {
 test "one damaged digit doesn't name another winner" {
   text = SavedMatch.of(match_after(3, seasons: 3, rivals: :gentle)).encode()
   app = resume_text(text)
-  totals = app.with_banked(app.game.harvests())
-  expect totals.sacks == [148, 199, 182] and totals.leaders() == [:mara]
+  expect totals(app).sacks == [148, 199, 182] and totals(app).leaders() == [:mara]
 
   // This is season 1's last move, from a to b.
   (start, some(rest)) = text.cut_text("4,2,0]") else panic("it isn't in {text}")

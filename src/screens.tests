@@ -1,6 +1,11 @@
 // Reads the board's text as a player would, by finding a gate's letter and looking down from it.
 // It shares nothing with the code that lays the board out.
 
+// Returns a page's lines, with single spaces between their words.
+pub fn words_by_line(page: Str) -> List<Text> { page.lines().map(line => single_spaced(line)) }
+
+pub fn single_spaced(text: Str) -> Text { text.words().list().join(" ") }
+
 pub type Screen { rows: List<List<Char>> }
 
 pub fn Screen.new(text: Str) -> Screen {
@@ -61,7 +66,7 @@ pub fn Screen.junction_above(self, gate: Size) -> (Char, Text) {
 
 // Returns the text of some cells, with single spaces between its words.
 fn Screen.words(self, column: Int, row: Int, width: Size) -> Text {
-  @cells(column, row, width).words().list().join(" ")
+  single_spaced(@cells(column, row, width))
 }
 
 // Returns what's written on the plot below a gate, such as "Osk wheat 6/21 → 26".

@@ -3,6 +3,7 @@ import sim
 import extra/tui
 import server/scenarios { HostProcess, power_loss, read_file, run_command, start_command, wait }
 import ./main
+import ./screens { words_by_line }
 
 fn on_a_machine(story: fn()) { scenarios.run(main.main, autostart: false, story) }
 
@@ -92,7 +93,7 @@ test "a release that's killed runs again from its start, and counts once" with s
     again = sit_down("--match saved")
     expect screen(again) == start
     wait(2s)
-    lines = screen(again).lines().map(line => line.words().list().join(" "))
+    lines = words_by_line(screen(again))
     expect lines[0].contains("Release 2/12") and lines[3].starts_with("(a)×")
     expect lines[15].starts_with("3 ")
     expect lines[19].starts_with("» Mara 8 ") and lines[21].starts_with("You 7 ")

@@ -5,9 +5,11 @@ import ./computer { Rivals }
 import ./field { Farmer, Harvests, no_sacks }
 import ./game { Game, turn_order }
 import ./match_file
-import ./samples { match_after, take_step }
+import ./samples {
+  match_after, steps_per_match, steps_per_season, take_step, totals, unsealed_match,
+}
 import ./saved_match { Flaw, SavedMatch }
-import ./screens { GateShown, Screen }
+import ./screens { GateShown, Screen, words_by_line }
 
 with Fs, Disk, FileInfo, FileControl = FakeDisk.new()
 
@@ -149,7 +151,7 @@ fn Sitting.finish(edit self, gate: Char, other: Char) -> Text {
 }
 
 test "the harvest shows who thrived, who was flooded and where the water went" {
-  lines = sit_down(2).finish('a', 'd').lines().map(line => line.words().list().join(" "))
+  lines = words_by_line(sit_down(2).finish('a', 'd'))
   expect lines[0] == "The harvest is in. Mara wins, with 35 sacks."
   expect lines[2].starts_with("Mara") and lines[2].ends_with("35 of 67 sacks")
   expect lines[3] == "beans thrived (12) wheat flooded (8) rice parched (15)"
@@ -451,7 +453,7 @@ fn move_report(now: Game, next: Game) -> Text {
 
 // Checks that the harvest page names just the winners, and gives each farmer their own crops.
 fn check_results(page: Str, game: Game) {
-  lines = page.lines().map(line => line.words().list().join(" "))
+  lines = words_by_line(page)
   harvests = game.harvests()
   most = harvests.sacks.max() else 0
   expect lines[0].contains("with {most} sack")
@@ -527,10 +529,6 @@ test "in any season, the water and the harvest turn out as the screen said" (
 test "a gentle season turns out as the screen said too" (valley_number: u64, choices: [u8; 12]) {
   var sitting = sit_down_to(App.new(valley_number, rivals: :gentle))
   check_season(edit sitting, choices)
-}
-
-fn words_by_line(page: Str) -> List<Text> {
-  page.lines().map(line => line.words().list().join(" "))
 }
 
 test "in any match, each farmer opens one season, and each season's sacks count once" (
@@ -734,15 +732,14 @@ test "the warning goes when a save succeeds" {
   expect sitting.session.has_quit() and sit_down_to_file().state.app.game.moves.size == 2
 }
 
-fn Sitting.totals(self) -> [Size; 3] { @state.app.with_banked(@state.app.game.harvests()).sacks }
-
 const changed_elsewhere = "The match isn't saved. FILE was changed elsewhere."
 
 test "a forgotten game leaves newer play alone, and says so" {
   var forgotten = open_file(3), newer = sit_down_to_file()
   _ = newer.finish('a', 'b')
   _ = newer.press("n")
-  expect not newer.finish('a', 'b').contains("isn't saved") and newer.totals() == [35, 92, 107]
+  expect not newer.finish('a', 'b').contains("isn't saved")
+    and totals(newer.state.app).sacks == [35, 92, 107]
   before = copy Fs.files
 
   _ = forgotten.press("\r")
@@ -768,9 +765,6 @@ test "a file that's moved onto the match's is left alone, and saving goes on onc
   expect not sitting.press(" ").contains("isn't saved")
   expect sit_down_to_file().state.app.game.moves.map(move => letter(move.gate)) == ['a', 'd']
 }
-
-// This is as an earlier version saved it. You have closed a.
-const unsealed_match = `{"valley":2,"seasons":[{"gates":[0],"releases":0}]}`
 
 test "a save with no seal opens, and is protected from its next save on" {
   Fs.files["match"] = copy unsealed_match.bytes
@@ -799,7 +793,8 @@ fn Sitting.finish_match(edit self) -> Text {
 test "n and r ask before they replace a finished match" {
   var sitting = sit_down_to_file(2)
   last_page = sitting.finish_match()
-  expect last_page.contains("Mara wins the match") and sitting.totals() == [42, 101, 76]
+  expect last_page.contains("Mara wins the match")
+    and totals(sitting.state.app).sacks == [42, 101, 76]
   before = copy Fs.files
 
   for (key, answer) in [("n", "n"), ("r", escape)] {
@@ -838,12 +833,11 @@ fn Sitting.give(edit self, input: Input) {
   _ = @screen()
 }
 
-// A match is 146 steps. Its harvests come after 48, 97 and all of them.
 table Point      | steps: Size {
   start          | 0
-  second_harvest | 97
-  last_release   | 145
-  last_page      | 146
+  second_harvest | 2 * steps_per_season + 1
+  last_release   | steps_per_match - 1
+  last_page      | steps_per_match
 }
 
 // Opens a match on valley 2 that was played plainly up to this point.
@@ -919,7 +913,8 @@ test "q saves a match that ended while its folder was away" {
   _ = sitting.press("q")
   expect sitting.session.has_quit()
   var resumed = open_file(path: "saves/match")
-  expect resumed.press("\r").contains("Mara wins the match") and resumed.totals() == [42, 101, 76]
+  expect resumed.press("\r").contains("Mara wins the match")
+    and totals(resumed.state.app).sacks == [42, 101, 76]
 }
 
 test "q saves a match whose file was removed, and asks if its folder was" {
