@@ -64,6 +64,27 @@ def table(screen):
     return screen.split("\n")[18:22]
 
 
+def refusal_of(file):
+    """Returns what's printed when the program refuses this file."""
+    run = subprocess.run([PROGRAM, "--match", file], capture_output=True, text=True, timeout=10)
+    assert (run.returncode, run.stdout) == (1, ""), run
+    return run.stderr
+
+
+def check_resumes_with(file, *moves):
+    game = Sitting("--match", file)
+    assert all(move in game.screen() for move in moves), game.screen()
+    game.quit()
+
+
+def check_saving_goes_on(game, file):
+    """You have closed a, and q is asking. Mara's move then has to save both."""
+    game.press("n ", "opened d")
+    assert "isn't saved" not in game.screen()
+    game.quit()
+    check_resumes_with(file, "closed a", "opened d")
+
+
 def kill_after_every_step(file, options, verdict, totals):
     """Plays plainly. The options are only given at the start, so the file has to keep them."""
     game = Sitting("--match", file, "2", *options)
@@ -90,19 +111,13 @@ def kill_after_every_step(file, options, verdict, totals):
 
 
 def lose_the_folder_for_a_move():
-    os.mkdir("saves")
-    game = Sitting("--match", "saves/match", "2")
-    shutil.rmtree("saves")
+    os.mkdir("lost")
+    game = Sitting("--match", "lost/match", "2")
+    shutil.rmtree("lost")
     game.press("a\rq", "The match isn't saved. Quit anyway?")
 
-    os.mkdir("saves")
-    game.press("n ", "opened d")
-    assert "isn't saved" not in game.screen()
-    game.quit()
-
-    game = Sitting("--match", "saves/match")
-    assert "closed a" in game.screen() and "opened d" in game.screen()
-    game.quit()
+    os.mkdir("lost")
+    check_saving_goes_on(game, "lost/match")
 
 
 def save_on_quitting():
@@ -110,10 +125,7 @@ def save_on_quitting():
     game.press("a\r?", "Turns at the Sluice")
     os.remove("removed")
     game.quit()
-
-    game = Sitting("--match", "removed")
-    assert "closed a" in game.screen()
-    game.quit()
+    check_resumes_with("removed", "closed a")
 
 
 def leave_what_takes_the_files_place():
@@ -124,41 +136,25 @@ def leave_what_takes_the_files_place():
     assert pathlib.Path("taken").is_fifo()
 
     os.remove("taken")
-    game.press("n ", "opened d")
-    assert "isn't saved" not in game.screen()
-    game.quit()
-
-    game = Sitting("--match", "taken")
-    assert "closed a" in game.screen() and "opened d" in game.screen()
-    game.quit()
+    check_saving_goes_on(game, "taken")
 
 
 def refuse_what_is_no_match():
     os.mkfifo("pipe")
     for name in ["pipe", "nowhere/match"]:
-        run = subprocess.run([PROGRAM, "--match", name], capture_output=True, text=True, timeout=10)
-        assert (run.returncode, run.stdout, run.stderr.count("\n")) == (1, "", 1), run
-        assert name in run.stderr
-
-
-def refuse_a_link_into_a_missing_folder():
-    os.symlink("nowhere/match", "link")
-    run = subprocess.run([PROGRAM, "--match", "link"], capture_output=True, text=True, timeout=10)
-    assert (run.returncode, run.stdout) == (1, ""), run
-    assert run.stderr == 'sluice: "link": no such file or folder\n', run
-    assert os.readlink("link") == "nowhere/match"
+        refusal = refusal_of(name)
+        assert refusal.count("\n") == 1 and name in refusal, refusal
 
 
 def treat_a_link_as_what_it_leads_to(name, *targets):
     """Each target is a link to the next. The last is a file in NAME/saves, which comes and goes."""
-    os.mkdir(name)
-    links = [f"{name}/link", *(f"{name}/{target}" for target in targets[:-1])]
+    os.makedirs(name, exist_ok=True)
+    links = [str(pathlib.Path(name, link)) for link in ["link", *targets[:-1]]]
     for link, target in zip(links, targets):
         os.symlink(target, link)
 
-    run = subprocess.run([PROGRAM, "--match", links[0]], capture_output=True, text=True, timeout=10)
-    refusal = f'sluice: "{links[0]}": no such file or folder\n'
-    assert (run.returncode, run.stdout, run.stderr) == (1, "", refusal), run
+    refusal = refusal_of(links[0])
+    assert refusal == f'sluice: "{links[0]}": no such file or folder\n', refusal
 
     os.makedirs(f"{name}/saves/2027")
     Sitting("--match", links[0], "2").quit()
@@ -170,9 +166,7 @@ def treat_a_link_as_what_it_leads_to(name, *targets):
     game.press("n?", "Turns at the Sluice")
     game.quit()
 
-    game = Sitting("--match", os.path.realpath(links[0]))
-    assert "closed a" in game.screen()
-    game.quit()
+    check_resumes_with(os.path.realpath(links[0]), "closed a")
     assert [os.readlink(link) for link in links] == list(targets)
 
 
@@ -184,7 +178,7 @@ lose_the_folder_for_a_move()
 save_on_quitting()
 leave_what_takes_the_files_place()
 refuse_what_is_no_match()
-refuse_a_link_into_a_missing_folder()
+treat_a_link_as_what_it_leads_to(".", "saves/match")
 treat_a_link_as_what_it_leads_to("near", "saves/match")
 treat_a_link_as_what_it_leads_to("deep", "saves/2027/match")
 treat_a_link_as_what_it_leads_to("around", "../around/saves/match")
