@@ -1,55 +1,17 @@
-// A Session runs the view with no terminal. You move first in valley 2, and Osk does in valley 3.
 import io
 import system { FakeDisk }
-import ./computer { Rivals }
 import ./field { Farmer, Harvests, no_sacks }
 import ./game { Game, turn_order }
-import ./match_file
-import ./samples {
-  match_after, steps_per_match, steps_per_season, take_step, totals, unsealed_match,
+import ./player {
+  Point, Sitting, changed_elsewhere, down, escape, file_with, left, match_at, right, sit_down, up,
 }
+import ./samples { match_after, totals, unsealed_match }
 import ./saved_match { Flaw, SavedMatch }
 import ./screens { GateShown, Screen, words_by_line }
 
 with Fs, Disk, FileInfo, FileControl = FakeDisk.new()
 
-type Sitting { state: State, session: ui.Session }
-
-// Starts the program, and leaves the page of rules.
-fn sit_down(valley_number: u64) -> Sitting { sit_down_to(App.new(valley_number)) }
-
-fn sit_down_to(take app: App) -> Sitting {
-  state = State { app }
-  var sitting = Sitting { state, session: ui.Session.new((80, 24)) }
-  _ = sitting.press("\r")
-  sitting
-}
-
-fn Sitting.screen(edit self) -> Text {
-  frame = @session.render((edit provider) => with ui.View = edit provider { show(edit @state) })
-  frame.text()
-}
-
-fn Sitting.press(edit self, keys: Str) -> Text {
-  @session.send_keys(keys, uses_alt: false)
-  @screen()
-}
-
-fn Sitting.wait(edit self, time: Duration) -> Text {
-  for _ in 0..time.ms() / 10 {
-    @session.advance(10ms)
-    _ = @screen()
-  }
-
-  @screen()
-}
-
 const digit = ascii_set("0123456789")
-const escape = "\x1b"
-const up = "\x1b[A"
-const down = "\x1b[B"
-const right = "\x1b[C"
-const left = "\x1b[D"
 
 test "a letter only tries a gate, and shows its effect on all three harvests" {
   var sitting = sit_down(2)
@@ -137,19 +99,6 @@ test "the water runs downhill once all three have moved, and then soaks in" {
   expect sitting.wait(1s).contains("Release 2/12")
 }
 
-// Plays on to the harvest. On your turns it moves the first of these gates that's allowed.
-fn Sitting.finish(edit self, gate: Char, other: Char) -> Text {
-  while @state.app.game.stage() is not :harvest {
-    if @state.app.is_your_turn() and @press("{gate}").contains("was just moved") {
-      _ = @press("{other}")
-    }
-
-    _ = @press("\r")
-  }
-
-  @screen()
-}
-
 test "the harvest shows who thrived, who was flooded and where the water went" {
   lines = words_by_line(sit_down(2).finish('a', 'd'))
   expect lines[0] == "The harvest is in. Mara wins, with 35 sacks."
@@ -170,12 +119,10 @@ test "after the harvest, r replays the valley and n starts another" {
   expect sitting.press("n") == sit_down(41).screen()
 }
 
-fn Sitting.harvest(self) -> [Size; 3] { @state.app.game.harvests().sacks }
-
 test "a game with the usual rivals doesn't say that they're gentle" {
   var sitting = sit_down(2)
   expect not sitting.screen().contains("Gentle rivals")
-  expect not sitting.finish('a', 'b').contains("Gentle rivals")
+  expect not sitting.finish().contains("Gentle rivals")
   expect sitting.harvest() == [13, 17, 29]
 }
 
@@ -196,23 +143,23 @@ test "every board and harvest page of a gentle game says so, and that hides noth
   is_match: Bool,
 ) {
   set_time_limit(120s)
-  var sitting = sit_down_to(App.new(valley_number, is_match, :gentle))
+  var sitting = sit_down(valley_number, :gentle, file: if is_match { "match" } else { none })
   loop {
     var expected = bare_page(sitting.state.app)
     expect expected[17].is_empty()
     expected[17] = "Gentle rivals".pad_start(79)
     expect sitting.screen().lines()[..23].map(line => "{line}") == expected.first_items(23)
     if sitting.state.app.game.stage() is :harvest { break }
-    take_step(edit sitting.state.app)
+    _ = sitting.step()
   }
 }
 
 test "after a gentle harvest, r and n start gentle seasons" {
-  var sitting = sit_down_to(App.new(2, rivals: :gentle))
-  page = sitting.finish('a', 'b')
+  var sitting = sit_down(2, :gentle)
+  page = sitting.finish()
   expect sitting.harvest() == [51, 64, 54] and page.contains("Gentle rivals")
   _ = sitting.press("r")
-  expect sitting.finish('a', 'b') == page
+  expect sitting.finish() == page
   Random.below.answer_next(40)
   expect sitting.press("n").contains("Gentle rivals")
   expect sitting.state.app == App.new(41, rivals: :gentle)
@@ -229,7 +176,7 @@ test "the rules fit on their page, and the game waits while they're shown" {
 
 test "the rules describe the rivals that are being played, and the usual page mentions --gentle" {
   usual = sit_down(2).press("?").lines().map(line => "{line}")
-  gentle = sit_down_to(App.new(2, rivals: :gentle)).press("?").lines().map(line => "{line}")
+  gentle = sit_down(2, :gentle).press("?").lines().map(line => "{line}")
   expect usual[19..21] == [
     " Rivals   Mara mostly minds her own crops. Osk is jealous of whoever is ahead.",
     "          If you're learning, start with --gentle for kinder ones.",
@@ -269,7 +216,7 @@ test "q on the page of rules asks too, if a season is under way" {
 test "q quits at once in a window that's too small, and no other key does anything" {
   var sitting = sit_down(2)
   _ = sitting.press("b\r")
-  sitting.session.resize((79, 24))
+  _ = sitting.resize(79, 24)
   _ = sitting.press("\r ")
   expect sitting.state.app.game.moves.size == 1 and not sitting.session.has_quit()
   _ = sitting.press("q")
@@ -298,17 +245,15 @@ test "each letter selects its own gate" {
 
 test "the game pauses in a window that's too small, and is centered in a large one" {
   var sitting = sit_down(3)
-  sitting.session.resize(each((79, 24), (80, 23)))
+  (columns, rows) = each((79, 24), (80, 23))
+  _ = sitting.resize(columns, rows)
   expect sitting.wait(3s).contains("needs a window of 80 by 24")
   expect sitting.state.app.game.moves.is_empty()
-  sitting.session.resize((100, 30))
-  expect sitting.screen().lines()[3].starts_with("{" ".repeat(11)}Valley 3")
+  expect sitting.resize(100, 30).lines()[3].starts_with("{" ".repeat(11)}Valley 3")
 }
 
 test "a screen of any size can be drawn" (columns: u8, rows: u8) {
-  var sitting = sit_down(2)
-  sitting.session.resize((Int(columns), Int(rows)))
-  expect sitting.screen().contains("Outlook") == (columns >= 80 and rows >= 24)
+  expect sit_down(2).resize(columns, rows).contains("Outlook") == (columns >= 80 and rows >= 24)
 }
 
 // Returns the water that each plot is shown to have had, including the drain.
@@ -527,7 +472,7 @@ test "in any season, the water and the harvest turn out as the screen said" (
 }
 
 test "a gentle season turns out as the screen said too" (valley_number: u64, choices: [u8; 12]) {
-  var sitting = sit_down_to(App.new(valley_number, rivals: :gentle))
+  var sitting = sit_down(valley_number, :gentle)
   check_season(edit sitting, choices)
 }
 
@@ -536,7 +481,7 @@ test "in any match, each farmer opens one season, and each season's sacks count 
   choices: [[u8; 12]; 3],
 ) {
   set_time_limit(120s)
-  var sitting = sit_down_to(App.new(valley_number, is_match: true))
+  var sitting = sit_down(valley_number, file: "match")
   start = copy sitting.state.app.game
   var banked = no_sacks, rows = Farmer.all.map(farmer => "{farmer.title}")
   for place, opener in turn_order(start.first_mover, 0) {
@@ -565,7 +510,7 @@ test "in any match, each farmer opens one season, and each season's sacks count 
 }
 
 test "after a match's first two harvests, only n goes on" {
-  var sitting = sit_down_to(match_after(2, seasons: each(1, 2)))
+  var sitting = sit_down(file: file_with(match_after(2, seasons: each(1, 2))))
   page = sitting.screen()
   expect page.lines()[23] == " n next season   ? rules   q quit"
   for key in ["\r", " ", "r"] { expect sitting.press(key) == page }
@@ -573,7 +518,7 @@ test "after a match's first two harvests, only n goes on" {
 }
 
 test "the next season starts afresh, and the board adds the match outlooks" {
-  var sitting = sit_down_to(match_after(2, seasons: 1))
+  var sitting = sit_down(file: file_with(match_after(2, seasons: 1)))
   board = sitting.press("n")
   expect board.contains("Season 2/3") and board.contains("Release 1/12")
   expect water_shown(board).sum() == 0 and not board.contains("×")
@@ -590,7 +535,7 @@ test "the next season starts afresh, and the board adds the match outlooks" {
 
 test "the third harvest names the match's winners, and then r and n start another match" {
   finished = match_after(35, seasons: 3)
-  var sitting = sit_down_to(finished)
+  var sitting = sit_down(file: file_with(finished))
   lines = sitting.screen().lines().map(line => "{line}")
   expect lines[..2] == [
     " The harvest is in. Mara wins season 3, with 57 sacks.",
@@ -603,61 +548,48 @@ test "the third harvest names the match's winners, and then r and n start anothe
     " Mara       48        51        57    156",
     " Osk        46        56        54    156",
   ]
-  expect sitting.press("ry") == sit_down_to(App.new(35, is_match: true)).screen()
+  expect sitting.press("ry") == sit_down(35, file: "replayed").screen()
 
+  var again = sit_down(file: file_with(finished))
   Random.below.answer_next(40)
-  expect sit_down_to(finished).press("ny") == sit_down_to(App.new(41, is_match: true)).screen()
-}
-
-// Starts or resumes the match in the test's file, and stays on the page of rules.
-fn open_file(valley_number: u64? = none, rivals: Rivals = :usual, path: Path = "match") -> Sitting {
-  (app, file) = match_file.open(path, valley_number, rivals)
-  var sitting = Sitting { state: State { app, file }, session: ui.Session.new((80, 24)) }
-  expect sitting.screen().contains("Turns at the Sluice")
-  sitting
-}
-
-fn sit_down_to_file(valley_number: u64? = none, rivals: Rivals = :usual) -> Sitting {
-  var sitting = open_file(valley_number, rivals)
-  _ = sitting.press("\r")
-  sitting
+  expect again.press("ny") == sit_down(41, file: "new").screen()
 }
 
 test "the steps that come by the clock are saved too" {
-  var sitting = sit_down_to_file(2)
+  var sitting = sit_down(2, file: "match")
   _ = sitting.press("a\r")
   for time in [thinking_time, thinking_time, 1600ms] {
     before = sitting.screen()
-    expect sitting.wait(time) != before and sit_down_to_file().screen() == sitting.screen()
+    expect sitting.wait(time) != before and sit_down(file: "match").screen() == sitting.screen()
   }
 
   expect sitting.screen().contains("Release 2/12")
 }
 
 test "a harvest page comes back as it was, and a new season or match is saved" {
-  var sitting = sit_down_to_file(35)
+  var sitting = sit_down(35, file: "match")
   for key in ["n", "n", each("ny", "ry")] {
-    page = sitting.finish('a', 'b')
-    expect sit_down_to_file().screen() == page
+    page = sitting.finish()
+    expect sit_down(file: "match").screen() == page
     expect sitting.press(key).contains("Release 1/12")
-    expect sit_down_to_file().screen() == sitting.screen()
+    expect sit_down(file: "match").screen() == sitting.screen()
   }
 
   expect sitting.screen().contains("Season 1/3")
 }
 
 test "after a gentle match, r and n start gentle matches, which are saved as gentle" {
-  var sitting = sit_down_to_file(2, :gentle)
+  var sitting = sit_down(2, :gentle, file: "match")
   expect sitting.finish_match().contains("Mara wins the match, with 182 sacks.")
 
   (key, valley_number) = each(("r", u64(2)), ("n", u64(41)))
   if key == "n" { Random.below.answer_next(40) }
   _ = sitting.press("{key}y")
-  var resumed = sit_down_to_file()
+  var resumed = sit_down(file: "match")
   expect resumed.state.app == App.new(valley_number, is_match: true, rivals: :gentle)
   expect resumed.state.app == sitting.state.app
   if key == "r" {
-    _ = sitting.finish('a', 'b')
+    _ = sitting.finish()
     expect sitting.harvest() == [51, 64, 54]
   }
 }
@@ -667,8 +599,8 @@ fn Sitting.go_to(edit self, place: Str) {
   _ = @press("a\r")
   match place {
     "rules" => _ = @press("?")
-    "harvest" => _ = @finish('a', 'b')
-    "small" => @session.resize((40, 10))
+    "harvest" => _ = @finish()
+    "small" => _ = @resize(40, 10)
     else => {}
   }
 }
@@ -676,7 +608,7 @@ fn Sitting.go_to(edit self, place: Str) {
 const places: List<Text> = ["board", "rules", "harvest", "small"]
 
 test "q quits a saved match without asking" {
-  var sitting = sit_down_to_file(2)
+  var sitting = sit_down(2, file: "match")
   sitting.go_to(each(places))
   expect not sitting.screen().contains("isn't saved")
   _ = sitting.press("q")
@@ -684,7 +616,7 @@ test "q quits a saved match without asking" {
 }
 
 test "a match that isn't saved says so, and q asks first, wherever it's pressed" {
-  var sitting = sit_down_to_file(2)
+  var sitting = sit_down(2, file: "match")
   Fs.free_bytes = 0
   sitting.go_to(each(places))
   expect sitting.screen().contains("The match isn't saved.")
@@ -700,22 +632,22 @@ test "a match that isn't saved says so, and q asks first, wherever it's pressed"
 
 test "the warning hides nothing on any page" {
   place = each("board", "rules", "harvest")
-  var saved = sit_down_to(App.new(2, is_match: true)), unsaved = sit_down_to_file(2)
-  Fs.free_bytes = 0
+  var saved = sit_down(2, file: "saved"), unsaved = sit_down(2, file: "unsaved")
   saved.go_to(place)
+  Fs.free_bytes = 0
   unsaved.go_to(place)
   expect unsaved.screen().replace(" The match isn't saved.", "") == saved.screen()
 }
 
 test "a gentle game's label and the longest warning share a row" {
-  var sitting = sit_down_to_file(2, :gentle)
+  var sitting = sit_down(2, :gentle, file: "match")
   Fs.files["match"] = copy "hello".bytes
   sitting.go_to(each("board", "harvest"))
   expect words_by_line(sitting.press("q"))[17] == "{changed_elsewhere} Quit anyway? Gentle rivals"
 }
 
 test "a gentle game's label and the warning share a row" {
-  var sitting = sit_down_to_file(2, :gentle)
+  var sitting = sit_down(2, :gentle, file: "match")
   Fs.free_bytes = 0
   sitting.go_to(each("board", "harvest"))
   expect words_by_line(sitting.press("q"))[17]
@@ -723,22 +655,20 @@ test "a gentle game's label and the warning share a row" {
 }
 
 test "the warning goes when a save succeeds" {
-  var sitting = sit_down_to_file(2)
+  var sitting = sit_down(2, file: "match")
   Fs.free_bytes = 0
   expect sitting.press("a\r").contains("isn't saved")
   Fs.free_bytes = 1_000_000
   expect not sitting.press(" ").contains("isn't saved")
   _ = sitting.press("q")
-  expect sitting.session.has_quit() and sit_down_to_file().state.app.game.moves.size == 2
+  expect sitting.session.has_quit() and sit_down(file: "match").state.app.game.moves.size == 2
 }
 
-const changed_elsewhere = "The match isn't saved. FILE was changed elsewhere."
-
 test "a forgotten game leaves newer play alone, and says so" {
-  var forgotten = open_file(3), newer = sit_down_to_file()
-  _ = newer.finish('a', 'b')
+  var forgotten = sit_down(3, file: "match", keys: ""), newer = sit_down(file: "match")
+  _ = newer.finish()
   _ = newer.press("n")
-  expect not newer.finish('a', 'b').contains("isn't saved")
+  expect not newer.finish().contains("isn't saved")
     and totals(newer.state.app).sacks == [35, 92, 107]
   before = copy Fs.files
 
@@ -752,46 +682,36 @@ test "a forgotten game leaves newer play alone, and says so" {
 
   season_3 = newer.press("n")
   expect season_3.contains("Season 3/3") and not season_3.contains("isn't saved")
-  expect sit_down_to_file().screen() == season_3
+  expect sit_down(file: "match").screen() == season_3
 }
 
 test "a file that's moved onto the match's is left alone, and saving goes on once it's gone" {
-  var sitting = sit_down_to_file(2)
+  var sitting = sit_down(2, file: "match")
   Fs.files["match"] = copy "hello".bytes
   board = sitting.press("a\r")
   expect Fs.files["match"] == "hello".bytes and board.contains(changed_elsewhere)
 
   _ = Fs.files.swap_remove("match")
   expect not sitting.press(" ").contains("isn't saved")
-  expect sit_down_to_file().state.app.game.moves.map(move => letter(move.gate)) == ['a', 'd']
+  expect sit_down(file: "match").state.app.game.moves.map(move => letter(move.gate)) == ['a', 'd']
 }
 
 test "a save with no seal opens, and is protected from its next save on" {
   Fs.files["match"] = copy unsealed_match.bytes
-  var sitting = sit_down_to_file()
+  var sitting = sit_down(file: "match")
   expect sitting.state.app.game.outlook().sacks == [31, 36, 0]
   expect sitting.screen().contains("Mara opens d.") and Fs.files["match"] == unsealed_match.bytes
 
   _ = sitting.press(" ")
-  expect sit_down_to_file().screen().contains("Osk opens a.")
+  expect sit_down(file: "match").screen().contains("Osk opens a.")
 
   // Without the seal, this would be the same match a move earlier.
   Fs.files["match"] = Fs.files["match"].replace("[0,3]", "[0]")
-  expect sit_down_to_file() fails Flaw.damaged
-}
-
-// Plays the match in the test's file plainly, to its last page.
-fn Sitting.finish_match(edit self) -> Text {
-  for _ in 0..2 {
-    _ = @finish('a', 'b')
-    expect @press("n").contains("Release 1/12")
-  }
-
-  @finish('a', 'b')
+  expect sit_down(file: "match") fails Flaw.damaged
 }
 
 test "n and r ask before they replace a finished match" {
-  var sitting = sit_down_to_file(2)
+  var sitting = sit_down(2, file: "match")
   last_page = sitting.finish_match()
   expect last_page.contains("Mara wins the match")
     and totals(sitting.state.app).sacks == [42, 101, 76]
@@ -806,8 +726,8 @@ test "n and r ask before they replace a finished match" {
     expect sitting.press(answer) == last_page and Fs.files == before
   }
 
-  expect sitting.press("ry") == sit_down_to(App.new(2, is_match: true)).screen()
-  expect sit_down_to_file().state.app == App.new(2, is_match: true)
+  expect sitting.press("ry") == sit_down(2, file: "fresh").screen()
+  expect sit_down(file: "match").state.app == App.new(2, is_match: true)
 }
 
 table Key | typed: Str {
@@ -833,21 +753,6 @@ fn Sitting.give(edit self, input: Input) {
   _ = @screen()
 }
 
-table Point      | steps: Size {
-  start          | 0
-  second_harvest | 2 * steps_per_season + 1
-  last_release   | steps_per_match - 1
-  last_page      | steps_per_match
-}
-
-// Opens a match on valley 2 that was played plainly up to this point.
-fn sit_down_at(point: Point) -> Sitting {
-  var app = App.new(2, is_match: true)
-  for _ in 0..point.steps { take_step(edit app) }
-  Fs.files["match"] = SavedMatch.of(app).encode().into_bytes()
-  sit_down_to_file()
-}
-
 fn has_all_play_of(later: SavedMatch, earlier: SavedMatch) -> Bool {
   if later.valley != earlier.valley or later.seasons.size < earlier.seasons.size { return false }
   for number, season in earlier.seasons {
@@ -864,7 +769,7 @@ test "whatever is pressed, saved play only goes when y answers the question" (
   inputs: List<Input>,
 ) {
   set_time_limit(120s)
-  var sitting = sit_down_at(point)
+  var sitting = sit_down(file: file_with(match_at(point)))
   for input in inputs {
     if sitting.session.has_quit() { break }
     before = SavedMatch.decode(Fs.files["match"])
@@ -875,23 +780,22 @@ test "whatever is pressed, saved play only goes when y answers the question" (
 }
 
 test "while it asks whether to replace a match, other keys do nothing" {
-  var sitting = sit_down_at(:last_page)
+  var sitting = sit_down(file: file_with(match_at(:last_page)))
   question = sitting.press(each("n", "r"))
   for key in ["\r", " ", "q", "?", "r", "a", "Y", up] { expect sitting.press(key) == question }
   expect sitting.wait(3s) == question and not sitting.session.has_quit()
 }
 
 test "in a window that's too small, the question waits unanswered" {
-  var sitting = sit_down_at(:last_page)
+  var sitting = sit_down(file: file_with(match_at(:last_page)))
   question = sitting.press("n")
-  sitting.session.resize((79, 24))
+  _ = sitting.resize(79, 24)
   expect sitting.press(each("y", "n")).contains("Paused.")
-  sitting.session.resize((80, 24))
-  expect sitting.screen() == question
+  expect sitting.resize(80, 24) == question
 }
 
 test "y doesn't replace what was changed elsewhere, and the warning stays in view as it asks" {
-  var sitting = sit_down_at(:last_release)
+  var sitting = sit_down(file: file_with(match_at(:last_release)))
   Fs.files["match"] = copy "hello".bytes
   question = sitting.press(" r")
   expect question.contains(changed_elsewhere) and question.contains("Replace this match?")
@@ -902,7 +806,7 @@ test "y doesn't replace what was changed elsewhere, and the warning stays in vie
 
 test "q saves a match that ended while its folder was away" {
   io.make_folders("saves")
-  var sitting = open_file(2, path: "saves/match")
+  var sitting = sit_down(2, file: "saves/match", keys: "")
   io.rename("saves", "away")
   _ = sitting.press("\r")
   _ = sitting.finish_match()
@@ -912,19 +816,19 @@ test "q saves a match that ended while its folder was away" {
   io.rename("away", "saves")
   _ = sitting.press("q")
   expect sitting.session.has_quit()
-  var resumed = open_file(path: "saves/match")
+  var resumed = sit_down(file: "saves/match", keys: "")
   expect resumed.press("\r").contains("Mara wins the match")
     and totals(resumed.state.app).sacks == [42, 101, 76]
 }
 
 test "q saves a match whose file was removed, and asks if its folder was" {
   Fs.files["saves/match"] = copy unsealed_match.bytes
-  var sitting = open_file(path: "saves/match")
+  var sitting = sit_down(file: "saves/match", keys: "")
   io.remove("saves/match")
   _ = sitting.press("q")
   expect sitting.session.has_quit() and Fs.files.has("saves/match")
 
-  var resumed = open_file(path: "saves/match")
+  var resumed = sit_down(file: "saves/match", keys: "")
   expect resumed.state.app == sitting.state.app and resumed.press("\r").contains("Mara opens d.")
   io.remove_tree("saves")
   expect resumed.press("?q").contains("The match isn't saved. Quit anyway?")
@@ -945,10 +849,10 @@ test "whatever has happened, q quits just if the file holds the match, or can be
   is_small: Bool,
 ) {
   set_time_limit(120s)
-  var sitting = sit_down_at(point)
+  var sitting = sit_down(file: file_with(match_at(point)))
   for mishap in mishaps {
     match mishap {
-      :step => take_step(edit sitting.state.app)
+      :step => _ = sitting.step()
       :remove => _ = Fs.files.swap_remove("match")
       :put_hello => Fs.files["match"] = copy "hello".bytes
       :fill_disk(is_full) => Fs.free_bytes = if is_full { 0 } else { 1_000_000 }
@@ -958,7 +862,7 @@ test "whatever has happened, q quits just if the file holds the match, or can be
   }
 
   if is_on_rules { _ = sitting.press("?") }
-  sitting.give(:resize(is_small))
+  if is_small { _ = sitting.resize(79, 24) }
   shown = copy sitting.state.app
   before = copy Fs.files
   is_taken = before.get("match") == "hello".bytes
