@@ -85,3 +85,21 @@ pub fn Screen.standing(self, place: Size) -> Text { @words(0, 19 + place, @last_
 pub fn Screen.last_move(self, place: Size) -> Text { @words(@last_move_column(), 19 + place, 46) }
 
 pub fn Screen.message(self) -> Text { @words(0, 22, 80) }
+
+// Returns the water that each plot is shown to have had, including the drain.
+pub fn water_shown(screen: Str) -> List<Int> {
+  screen.lines()[15].words().filter_map(word => word.cut('/').0.to_int())
+}
+
+const digit = ascii_set("0123456789")
+
+// Returns the number at the start of this text, or 0 if there's none, as beside a dry channel.
+fn leading_number(text: Str) -> Int { text[..text.skip(0, digit)].to_int() else 0 }
+
+// Returns the units that the map shows running into a plot. The drain also gets every spill.
+pub fn units_shown(screen: Str, plot: Size) -> Int {
+  beside_channel = screen.lines()[10].char_list()[8 * plot + 3..].map(char => "{char}")
+  units = if beside_channel[0] == "┃" { leading_number(beside_channel[1..].join("")) } else { 0 }
+  if screen.lines()[11].words().get(plot) != "drain" { return units }
+  units + screen.split_text("spill ").list()[1..].sum(rest => leading_number(rest))
+}
