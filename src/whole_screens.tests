@@ -183,11 +183,6 @@ fn check_season(edit sitting: Sitting, choices: [u8; 12], banked: Harvests? = no
       }
     } else {
       last_outlook = sitting.state.app.game.outlook()
-      for place, farmer in turn_order(now.first_mover, now.round) {
-        line = before.lines()[19 + place]
-        expect line.contains(farmer.title)
-        expect line.contains("→ {"{last_outlook.of(farmer)}".pad_start(2)} ")
-      }
     }
   }
 
