@@ -10,7 +10,7 @@ import ./paint
 import ./results
 
 // A computer farmer's move is shown for this long before it's made.
-const thinking_time = 1800ms
+pub const thinking_time = 1800ms
 const release_step_time = 100ms
 
 // Where to play after the last harvest.
