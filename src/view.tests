@@ -1,8 +1,11 @@
+// A single season's keys, timers and pages. matches.tests and saving.tests have a match's.
 import system { FakeDisk }
 import ./player { down, escape, left, right, sit_down, up }
 import ./screens { words_by_line }
 
 with Fs, Disk, FileInfo, FileControl = FakeDisk.new()
+
+// Your turn
 
 test "a letter only tries a gate, and shows its effect on all three harvests" {
   var sitting = sit_down(2)
@@ -32,6 +35,20 @@ test "the message says how the gate's junction would divide its water" {
   expect sitting.press("f").contains("Enter closes f. Its junction sends all 8 through g.")
 }
 
+test "your turn waits for you, and Enter does nothing until you pick a gate" {
+  var sitting = sit_down(2)
+  _ = sitting.press("\r z")
+  expect sitting.wait(5s).contains("Your turn") and sitting.state.app.game.moves.is_empty()
+}
+
+test "the gate just moved is refused, with the reason" {
+  var sitting = sit_down(3)
+  _ = sitting.press(" ")
+  held = letter(sitting.state.app.game.moves[0].gate)
+  expect sitting.press("{held}\r").contains("Gate {held} was just moved")
+  expect sitting.state.app.game.moves.size == 1
+}
+
 fn selected_after(keys: Str) -> Char? {
   var sitting = sit_down(2)
   _ = sitting.press(keys)
@@ -50,11 +67,11 @@ test selected_after {
   "l{up}{up}{up}" => 'a'
 }
 
-test "your turn waits for you, and Enter does nothing until you pick a gate" {
-  var sitting = sit_down(2)
-  _ = sitting.press("\r z")
-  expect sitting.wait(5s).contains("Your turn") and sitting.state.app.game.moves.is_empty()
+test "each letter selects its own gate" {
+  for key in "abcdefghijklmnop".chars { expect selected_after("{key}") == key }
 }
+
+// The rivals' turns and the release
 
 test "the computer shows its move, and makes it by itself or when hurried" {
   var sitting = sit_down(3)
@@ -72,14 +89,6 @@ test "you can't pick a computer farmer's gate for it" {
   }
 }
 
-test "the gate just moved is refused, with the reason" {
-  var sitting = sit_down(3)
-  _ = sitting.press(" ")
-  held = letter(sitting.state.app.game.moves[0].gate)
-  expect sitting.press("{held}\r").contains("Gate {held} was just moved")
-  expect sitting.state.app.game.moves.size == 1
-}
-
 test "the water runs downhill once all three have moved, and then soaks in" {
   var sitting = sit_down(2)
   start = sitting.press("h\r  ")
@@ -89,6 +98,24 @@ test "the water runs downhill once all three have moved, and then soaks in" {
   expect sitting.wait(500ms).lines()[10].contains("║") and sitting.state.app.game.round == 0
   expect sitting.wait(1s).contains("Release 2/12")
 }
+
+test "a release that's paused or hurried still runs just once" {
+  var hurried = sit_down(2), paused = sit_down(2)
+  _ = hurried.press("h\r  ")
+  _ = hurried.wait(500ms)
+  _ = hurried.press(" ")
+  expect hurried.state.app.game.round == 1
+
+  _ = paused.press("h\r  ")
+  _ = paused.wait(500ms)
+  _ = paused.press(each("?", "q"))
+  _ = paused.wait(3s)
+  expect paused.state.app.game.round == 0
+  _ = paused.press(escape)
+  expect paused.wait(1500ms) == hurried.screen()
+}
+
+// The harvest
 
 test "the harvest shows who thrived, who was flooded and where the water went" {
   lines = words_by_line(sit_down(2).finish('a', 'd'))
@@ -109,6 +136,8 @@ test "after the harvest, r replays the valley and n starts another" {
   Random.below.answer_next(40)
   expect sitting.press("n") == sit_down(41).screen()
 }
+
+// Gentle rivals
 
 test "a game with the usual rivals doesn't say that they're gentle" {
   var sitting = sit_down(2)
@@ -156,6 +185,8 @@ test "after a gentle harvest, r and n start gentle seasons" {
   expect sitting.state.app == App.new(41, rivals: :gentle)
 }
 
+// The page of rules
+
 test "the rules fit on their page, and the game waits while they're shown" {
   var sitting = sit_down(3)
   rules = sitting.press("?")
@@ -176,6 +207,8 @@ test "the rules describe the rivals that are being played, and the usual page me
     == [" Rivals   Mara and Osk are gentle. They're glad when a neighbor does well.", ""]
   expect gentle[..19] == usual[..19] and gentle[21..] == usual[21..]
 }
+
+// Quitting a season
 
 test "q asks first only while a season is under way" {
   var fresh = sit_down(2)
@@ -214,25 +247,7 @@ test "q quits at once in a window that's too small, and no other key does anythi
   expect sitting.session.has_quit()
 }
 
-test "a release that's paused or hurried still runs just once" {
-  var hurried = sit_down(2), paused = sit_down(2)
-  _ = hurried.press("h\r  ")
-  _ = hurried.wait(500ms)
-  _ = hurried.press(" ")
-  expect hurried.state.app.game.round == 1
-
-  _ = paused.press("h\r  ")
-  _ = paused.wait(500ms)
-  _ = paused.press(each("?", "q"))
-  _ = paused.wait(3s)
-  expect paused.state.app.game.round == 0
-  _ = paused.press(escape)
-  expect paused.wait(1500ms) == hurried.screen()
-}
-
-test "each letter selects its own gate" {
-  for key in "abcdefghijklmnop".chars { expect selected_after("{key}") == key }
-}
+// The window
 
 test "the game pauses in a window that's too small, and is centered in a large one" {
   var sitting = sit_down(3)
