@@ -2,6 +2,8 @@
 import sockets { FakeSignals }
 import system { FakeDisk, FakeEnv, FakeLog, FakeStdin, FakeStdout }
 import unix { FakeTerminal }
+import ./samples { match_after }
+import ./saved_match { SavedMatch }
 import ./seal { seal }
 
 with Env = FakeEnv.new(),
@@ -89,6 +91,21 @@ test "--gentle can't change the rivals of a saved match, which stays as it was" 
   expect Log.lines == ["sluice: my.match: its match has the usual rivals, not gentle ones"]
   expect Stdout.out.is_empty() and Fs.files["my.match"] == first_round.bytes
   expect Fs.changes_tried == 0
+}
+
+test "a file with two reasons to be refused gets one line, and a newline after a save is damage" {
+  finished = SavedMatch.of(match_after(2, seasons: 3)).encode()
+  (contents, reason) = if each(true, false) {
+    Env.arguments = ["--gentle", "--match", "my.match", "3"]
+    (finished, "its match is on valley 2, not 3")
+  } else {
+    Env.arguments = ["--match", "my.match"]
+    ("{finished}\n", "it's damaged, or it's cut short")
+  }
+
+  Fs.files["my.match"] = copy contents.bytes
+  expect main() == 1 and Log.lines == ["sluice: my.match: {reason}"]
+  expect Fs.files["my.match"] == contents.bytes and Fs.changes_tried == 0
 }
 
 test "--gentle takes no value" {

@@ -1,7 +1,9 @@
 // A match's pages, and going on from each of its harvests.
 import system { FakeDisk }
 import ./app { App }
-import ./player { Point, Sitting, changed_elsewhere, escape, file_with, match_at, sit_down, up }
+import ./player {
+  Point, Sitting, changed_elsewhere, escape, file_with, match_at, sit_down, too_small, up,
+}
 import ./samples { match_after, totals }
 import ./saved_match { SavedMatch }
 import ./screens { water_shown }
@@ -92,6 +94,16 @@ test "in a window that's too small, the question waits unanswered" {
   _ = sitting.resize(79, 24)
   expect sitting.press(each("y", "n")).contains("Paused.")
   expect sitting.resize(80, 24) == question
+}
+
+test "q quits in a window that's too small, even while the question waits" {
+  var sitting = sit_down(2, file: "match")
+  _ = sitting.finish_match()
+  before = copy Fs.files
+  expect sitting.press("n").contains("Replace this match?")
+  expect sitting.resize(79, 24).trim() == too_small
+  _ = sitting.press("q")
+  expect sitting.session.has_quit() and Fs.files == before
 }
 
 test "y doesn't replace what was changed elsewhere, and the warning stays in view as it asks" {

@@ -15,6 +15,7 @@ pub const down = "\x1b[B"
 pub const right = "\x1b[C"
 pub const left = "\x1b[D"
 
+pub const too_small = "Paused. The valley needs a window of 80 by 24, or q quits."
 pub const changed_elsewhere = "The match isn't saved. FILE was changed elsewhere."
 
 pub data Sitting { state: State, session: ui.Session }

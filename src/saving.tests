@@ -3,10 +3,12 @@ import io
 import system { FakeDisk }
 import ./app { App }
 import ./canal_map { letter }
-import ./player { Point, Sitting, changed_elsewhere, escape, file_with, match_at, sit_down }
+import ./player {
+  Point, Sitting, changed_elsewhere, escape, file_with, match_at, sit_down, too_small,
+}
 import ./samples { totals, unsealed_match }
 import ./saved_match { Flaw, SavedMatch }
-import ./screens { words_by_line }
+import ./screens { single_spaced, words_by_line }
 import ./view { thinking_time }
 
 with Fs, Disk, FileInfo, FileControl = FakeDisk.new()
@@ -37,6 +39,15 @@ test "the steps that come by the clock are saved too" {
   expect sitting.screen().contains("Release 2/12")
 }
 
+test "the largest valley's number fits on the board, and its match resumes before anyone moves" {
+  var sitting = sit_down(18_446_744_073_709_551_615, file: "match")
+  board = sitting.screen()
+  expect board.lines()[0]
+    == " Valley 18446744073709551615  Release 1/12  18 23 18 22 22 19 23 19 22 20 26 18"
+  _ = sitting.press("q")
+  expect sitting.session.has_quit() and sit_down(file: "match").screen() == board
+}
+
 test "a harvest page comes back as it was, and a new season or match is saved" {
   var sitting = sit_down(35, file: "match")
   for key in ["n", "n", each("ny", "ry")] {
@@ -47,6 +58,11 @@ test "a harvest page comes back as it was, and a new season or match is saved" {
   }
 
   expect sitting.screen().contains("Season 1/3")
+}
+
+test "a save with no seal may end in a newline" {
+  Fs.files["match"] = copy "{unsealed_match}\n".bytes
+  expect sit_down(file: "match").screen().contains("Mara opens d.")
 }
 
 test "a save with no seal opens, and is protected from its next save on" {
@@ -86,6 +102,34 @@ test "a gentle game's label shares a row with either warning" {
 
   sitting.go_to(each("board", "harvest"))
   expect words_by_line(sitting.press("q"))[17] == "{warning} Quit anyway? Gentle rivals"
+}
+
+test "the label, the warning and each question have their places, on every page" {
+  var sitting = sit_down(2, :gentle, file: "match")
+  _ = sitting.finish_match()
+  Fs.files["match"] = copy "hello".bytes
+
+  replacing = sitting.press("qnr")
+  expect replacing.lines()[1] == " Mara wins the match, with 182 sacks."
+  expect replacing.lines()[17] == " {changed_elsewhere}".pad_end(66) + "Gentle rivals"
+  expect replacing.lines()[20..23].map(line => line.words().last()?.to_int()) == [145, 182, 148]
+  expect replacing.lines()[23] == " Replace this match?   y replace it   n keep it"
+
+  rules = sitting.press("n?")
+  expect rules.contains("Turns at the Sluice") and not rules.contains("Gentle rivals")
+  expect rules.lines()[1] == " {changed_elsewhere}"
+
+  quitting = sitting.press("q")
+  expect quitting.lines()[..17] == replacing.lines()[..17]
+  expect quitting.lines()[17] == " {changed_elsewhere} Quit anyway?  Gentle rivals"
+  expect quitting.lines()[23] == " y quit   n play on"
+  expect sitting.press("n").lines()[..23] == replacing.lines()[..23]
+
+  expect single_spaced(sitting.resize(79, 24)) == "{changed_elsewhere} {too_small}"
+  expect single_spaced(sitting.press("q")) == "{changed_elsewhere} Quit anyway? y quits, n doesn't."
+  expect not sitting.session.has_quit()
+  _ = sitting.press("y")
+  expect sitting.session.has_quit() and Fs.files["match"] == "hello".bytes
 }
 
 test "the warning goes when a save succeeds" {

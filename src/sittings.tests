@@ -1,8 +1,12 @@
 // These tests run the real main on a simulated machine, where it can be stopped and started again.
 import sim
 import extra/tui
-import server/scenarios { HostProcess, power_loss, read_file, run_command, start_command, wait }
+import server/scenarios {
+  HostProcess, power_loss, read_file, run_command, start_command, wait, write_file,
+}
 import ./main
+import ./samples { match_after }
+import ./saved_match { SavedMatch }
 import ./screens { words_by_line }
 
 fn on_a_machine(story: fn()) { scenarios.run(main.main, autostart: false, story) }
@@ -69,6 +73,47 @@ test "--gentle goes with a valley and a match, in any order" with scenarios {
 test "--gentle needs no valley" with scenarios {
   arguments = each("--gentle", "--gentle --match saved")
   on_a_machine(() => { expect screen(sit_down(arguments)).contains("Gentle rivals") })
+}
+
+test "the largest valley's match starts and resumes" with scenarios {
+  on_a_machine(() => {
+    board = resumed_screen("--match saved 18446744073709551615")
+    expect board.starts_with(" Valley 18446744073709551615  Release 1/12 ")
+    expect resumed_screen("--match saved") == board
+  })
+}
+
+test "a match outlasts q in a small window, or Ctrl-C, as it's about to be replaced"
+    with scenarios {
+  on_a_machine(() => {
+    finished = SavedMatch.of(match_after(2, seasons: 3)).encode()
+    write_file("saved", finished)
+    game = sit_down("--match saved")
+    expect press(game, "n").contains("Replace this match?")
+    game.resize(79, 24)
+    wait(1s)
+    expect screen(game).contains("Paused.")
+    game.type_text("q")
+    expect game.wait_for_exit(1s) == 0 and read_file("saved") == finished
+
+    again = sit_down("--match saved")
+    expect press(again, "r").contains("Replace this match?")
+    again.type_text("\x03")
+    expect again.wait_for_exit(1s) == 130 and read_file("saved") == finished
+  })
+}
+
+test "quitting anyway in a small window is a success, and leaves the file alone" with scenarios {
+  on_a_machine(() => {
+    write_file("saved", SavedMatch.of(match_after(2, seasons: 3, rivals: :gentle)).encode())
+    game = sit_down("--match saved")
+    write_file("saved", "hello")
+    game.resize(79, 24)
+    wait(1s)
+    expect press(game, "q").contains("Quit anyway?")
+    game.type_text("y")
+    expect game.wait_for_exit(1s) == 0 and read_file("saved") == "hello"
+  })
 }
 
 test "a gentle match that's killed resumes as it was, with or without --gentle" with scenarios {

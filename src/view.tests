@@ -1,6 +1,6 @@
 // A single season's keys, timers and pages. matches.tests and saving.tests have a match's.
 import system { FakeDisk }
-import ./player { down, escape, left, right, sit_down, up }
+import ./player { down, escape, left, right, sit_down, too_small, up }
 import ./screens { words_by_line }
 
 with Fs, Disk, FileInfo, FileControl = FakeDisk.new()
@@ -128,6 +128,21 @@ test "the harvest shows who thrived, who was flooded and where the water went" {
   expect lines[19] == "Of 250 units released, 158 soaked into the fields and 92 ran to the drain."
 }
 
+test "a single season's harvest page has none of a match's lines" {
+  page = sit_down(2, keys: "?").finish()
+  lines = page.lines()
+  expect lines[0] == " The harvest is in. Osk wins, with 29 sacks." and lines[1].is_empty()
+  expect lines[17..] == [
+    "",
+    "",
+    " Of 250 units released, 212 soaked into the fields and 38 ran to the drain.",
+    " This was valley 2.",
+    "",
+    "",
+    " n new valley   r replay this one   ? rules   q quit",
+  ]
+}
+
 test "after the harvest, r replays the valley and n starts another" {
   var sitting = sit_down(2)
   _ = sitting.finish('a', 'd')
@@ -237,12 +252,34 @@ test "q on the page of rules asks too, if a season is under way" {
   expect sitting.press("b\r?q").contains("Give up this season?") and not sitting.session.has_quit()
 }
 
+test "the question is asked on the board, in place of its message, even from the rules" {
+  var sitting = sit_down(2, :gentle, keys: " ")
+  question = sitting.press("a\r?q")
+  expect question.contains("Release 1/12") and question.lines()[17].trim() == "Gentle rivals"
+  expect question.lines()[22] == " Give up this season?"
+
+  board = sitting.press("n")
+  expect board.lines()[..22] == question.lines()[..22]
+  expect board.lines()[22] == " Mara opens d. Its junction is dry for now."
+}
+
 test "q quits at once in a window that's too small, and no other key does anything" {
   var sitting = sit_down(2)
   _ = sitting.press("b\r")
   _ = sitting.resize(79, 24)
   _ = sitting.press("\r ")
   expect sitting.state.app.game.moves.size == 1 and not sitting.session.has_quit()
+  _ = sitting.press("q")
+  expect sitting.session.has_quit()
+}
+
+test "a window that's too small hides the question, which waits, and q quits there" {
+  var sitting = sit_down(2)
+  question = sitting.press("b\rq")
+  expect sitting.resize(79, 24).trim() == too_small and sitting.press("yn").trim() == too_small
+  expect sitting.resize(80, 24) == question and not sitting.session.has_quit()
+
+  _ = sitting.resize(79, 24)
   _ = sitting.press("q")
   expect sitting.session.has_quit()
 }
