@@ -77,7 +77,7 @@ pub type App {
 // Any number makes a valley, but these are short enough to remember.
 pub fn random_valley() -> u64 { u64(1 + Random.below(99_999)) }
 
-pub fn App.new(valley_number: u64, is_match: Bool = false, rivals: Rivals = :usual) -> App {
+pub fn App.new(valley_number: u64, is_match: Bool, rivals: Rivals) -> App {
   claim result.valley_number == valley_number and result.valley == generate(valley_number)
   claim result.is_match == is_match
     and result.rivals == rivals

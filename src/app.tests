@@ -12,7 +12,7 @@ test "a match is three seasons, each opened by another farmer, and the most sack
 
 test "a match's first season is the valley's single season, which has no second" {
   valley_number: u64 = each(2, 3, 14)
-  var single = App.new(valley_number)
+  var single = App.new(valley_number, is_match: false, rivals: :usual)
   while single.game.stage() is not :harvest { take_step(edit single) }
   expect single.game == match_after(valley_number, seasons: 1).game
   expect not single.is_between_seasons()
@@ -22,7 +22,9 @@ test "Osk goes by the match outlook" {
   var app = match_after(14, seasons: 1)
   expect app.game.harvests().sacks == [17, 56, 55]
   app.start_next_season()
-  expect choose_gate(app.game, :osk, :jealous) == 0  // By this season alone, he'd close a.
+
+  // By this season alone, he'd close a.
+  expect choose_gate(app.game, :osk, :jealous, no_sacks) == 0
 
   app.proceed()
   expect app.game.moves == [Move { farmer: :osk, gate: 13 }]
@@ -47,7 +49,7 @@ test "equal totals share the match" {
 
 test "in valley 1, gentle Osk closes g where the usual one closes a" {
   (rivals, gate, outlook) = each((Rivals.gentle, 6, [25, 51, 40]), (Rivals.usual, 0, [0, 22, 39]))
-  var app = App.new(1, rivals: rivals)
+  var app = App.new(1, is_match: false, rivals: rivals)
   expect app.game.outlook().sacks == [29, 33, 30]
   app.proceed()
   expect app.game.moves == [Move { farmer: :osk, gate }] and not app.game.canal.gates[gate].is_open
@@ -55,7 +57,7 @@ test "in valley 1, gentle Osk closes g where the usual one closes a" {
 }
 
 test "in valley 14, gentle Mara closes d and gentle Osk closes e" {
-  var app = App.new(14, rivals: :gentle)
+  var app = App.new(14, is_match: false, rivals: :gentle)
   for move in [Move { farmer: :mara, gate: 3 }, Move { farmer: :osk, gate: 4 }] {
     app.proceed()
     expect app.game.moves.last() == move and not app.game.canal.gates[move.gate].is_open

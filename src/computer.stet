@@ -1,5 +1,5 @@
 // How a computer farmer chooses a gate.
-import ./field { Farmer, Harvests, no_sacks }
+import ./field { Farmer, Harvests }
 import ./game { Game }
 
 // How much a farmer cares about a sack of their own, and how much they grudge one to the rival
@@ -73,12 +73,7 @@ pub proof fn each_has_their_own_score(outlook: Harvests) {
 
 // Returns the allowed gate with the most appealing outlook, or the first of them in a tie. In a
 // match, the outlook includes the sacks that were `banked` in earlier seasons.
-pub fn choose_gate(
-  game: Game,
-  farmer: Farmer,
-  temper: Temper,
-  banked: Harvests = no_sacks,
-) -> Size {
+pub fn choose_gate(game: Game, farmer: Farmer, temper: Temper, banked: Harvests) -> Size {
   require game.stage() == :turn(farmer)
   claim game.refusal(result) is none
   claim every gate in 0..game.canal.gates.size {

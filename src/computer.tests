@@ -1,11 +1,12 @@
 import random
+import ./field { no_sacks }
 import ./generator { generate }
 import ./samples { one_junction }
 
 // With all four gates open each field ends with 36 units. Closing one gate gives the others 48.
 fn opening_move(wants: [Size; 3], farmer: Farmer) -> Size {
   temper = temper_of(farmer, :usual) else panic("that isn't a computer farmer")
-  choose_gate(Game.new(one_junction(wants, farmer)), farmer, temper)
+  choose_gate(Game.new(one_junction(wants, farmer)), farmer, temper, no_sacks)
 }
 
 test "a farmer who needs more water takes it from the rival who'd lose most" {
@@ -31,17 +32,17 @@ test "Osk is jealous of whoever leads the match" {
 test "a computer farmer can't reverse the move just made, however much it hurt" {
   var game = Game.new(one_junction([36, 48, 36]))
   game.move_gate(1)
-  expect choose_gate(game, :mara, :steady) != 1
+  expect choose_gate(game, :mara, :steady, no_sacks) != 1
   game.move_gate(0)
   game.move_gate(3)
   game.release()
-  expect choose_gate(game, :mara, :steady) == 1
+  expect choose_gate(game, :mara, :steady, no_sacks) == 1
 }
 
 test "gentle Mara takes the earlier of two equal gates, and gentle Osk can't reverse her" {
   var game = Game.new(generate(14))
   expect [3, 4].map(gate => Temper.gentle.appeal(:mara, game.outlook_after(gate))) == [259, 259]
-  expect choose_gate(game, :mara, :gentle) == 3
+  expect choose_gate(game, :mara, :gentle, no_sacks) == 3
 
   game.move_gate(3)
   scores = List.filled_by(game.canal.gates.size, gate => {
@@ -49,7 +50,7 @@ test "gentle Mara takes the earlier of two equal gates, and gentle Osk can't rev
   })
 
   expect scores[3] == 263 and scores.max() == 263
-  expect choose_gate(game, :osk, :gentle) == 4
+  expect choose_gate(game, :osk, :gentle, no_sacks) == 4
 }
 
 // Plays a season in which your gates are chosen with this temper, or else at random.
@@ -58,7 +59,7 @@ fn season(number: u64, your_temper: Temper?) -> Game {
   loop {
     match game.stage() {
       :turn(farmer) => if (temper_of(farmer, :usual) else your_temper) is some(temper) {
-        game.move_gate(choose_gate(game, farmer, temper))
+        game.move_gate(choose_gate(game, farmer, temper, no_sacks))
       } else {
         game.move_gate(rng.below(game.canal.gates.size)) catch :reverses_last_move {}
       }

@@ -60,7 +60,9 @@ fn main() -> u8 {
 
     view.State { app, file }
   } else {
-    view.State { app: App.new(options.valley else random_valley(), rivals: rivals) }
+    view.State {
+      app: App.new(options.valley else random_valley(), is_match: false, rivals: rivals),
+    }
   }
 
   ending = run_on_screen(edit state) catch e {

@@ -36,7 +36,7 @@ pub data NotGentle {}
 
 // Resumes the match in a file. If there's no such file, it starts one and saves it there. A
 // resumed match keeps its own rivals, so a gentle one opens whichever are given.
-pub fn open(path: Path, valley_number: u64?, rivals: Rivals = :usual) -> (App, MatchFile) {
+pub fn open(path: Path, valley_number: u64?, rivals: Rivals) -> (App, MatchFile) {
   // Only a file that's missing is written, so one that's refused stays as it was.
   claim before save_over(_, own, _) { own.is_empty() }
   claim if succeeds {

@@ -5,16 +5,16 @@ import ./samples { take_step, unsealed_match }
 with Fs, Disk, FileInfo, FileControl = FakeDisk.new()
 
 test "a new match is saved at once, on the given valley or a random one" {
-  expect open("given", 2).0 == App.new(2, is_match: true)
-  expect open("given", each(2, none)).0 == App.new(2, is_match: true)
+  expect open("given", 2, :usual).0 == App.new(2, is_match: true, rivals: :usual)
+  expect open("given", each(2, none), :usual).0 == App.new(2, is_match: true, rivals: :usual)
 
   Random.below.answer_next(40)
-  _ = open("random", none)
-  expect open("random", none).0 == App.new(41, is_match: true)
+  _ = open("random", none, :usual)
+  expect open("random", none, :usual).0 == App.new(41, is_match: true, rivals: :usual)
 }
 
 test "each step is saved, and trying a gate writes nothing" {
-  var (app, file) = open("match", 2)
+  var (app, file) = open("match", 2, :usual)
   changes = Fs.changes_tried
   app.select(5)
   file.keep_up(app)
@@ -23,25 +23,26 @@ test "each step is saved, and trying a gate writes nothing" {
   for _ in 0..4 {
     take_step(edit app)
     file.keep_up(app)
-    expect file.status is :saved and open("match", none).0 == app
+    expect file.status is :saved and open("match", none, :usual).0 == app
   }
 }
 
 test "a failed save leaves the last good one, and the next has all that was missed" {
-  var (app, file) = open("match", 2)
+  var (app, file) = open("match", 2, :usual)
   Fs.free_bytes = 0
   take_step(edit app)
   file.keep_up(app)
-  expect file.status is :failed and open("match", none).0 == App.new(2, is_match: true)
+  expect file.status is :failed
+    and open("match", none, :usual).0 == App.new(2, is_match: true, rivals: :usual)
 
   Fs.free_bytes = 1_000_000
   take_step(edit app)
   file.keep_up(app)
-  expect file.status is :saved and open("match", none).0 == app
+  expect file.status is :saved and open("match", none, :usual).0 == app
 }
 
 test "wherever a save fails, the next one doesn't take it for a change from elsewhere" {
-  var (app, file) = open("match", 2)
+  var (app, file) = open("match", 2, :usual)
   failing = each(0..8)
   Fs.failing_changes = [failing]
   take_step(edit app)
@@ -52,11 +53,11 @@ test "wherever a save fails, the next one doesn't take it for a change from else
   Fs.failing_changes = []
   take_step(edit app)
   file.keep_up(app)
-  expect file.status is :saved and open("match", none).0 == app
+  expect file.status is :saved and open("match", none, :usual).0 == app
 }
 
 test "wherever a save fails, making sure puts the match safely on the disk" {
-  var (app, file) = open("match", 2)
+  var (app, file) = open("match", 2, :usual)
   Fs.failing_changes = [each(0..8)]
   take_step(edit app)
   file.keep_up(app)
@@ -64,12 +65,12 @@ test "wherever a save fails, making sure puts the match safely on the disk" {
   Fs.failing_changes = []
   file.make_sure(app)
   Disk.restart(each(0..10))
-  expect file.status is :saved and open("match", none).0 == app
+  expect file.status is :saved and open("match", none, :usual).0 == app
 }
 
 test "the same move in another game is a change from elsewhere, but the file does hold the match" {
-  var (app, one) = open("match", 2)
-  var other = open("match", 2).1
+  var (app, one) = open("match", 2, :usual)
+  var other = open("match", 2, :usual).1
   take_step(edit app)
   one.keep_up(app)
   other.keep_up(app)
@@ -82,7 +83,7 @@ test "the same move in another game is a change from elsewhere, but the file doe
 
 test "making sure of a match with no seal writes nothing" {
   Fs.files["match"] = copy unsealed_match.bytes
-  var (app, file) = open("match", none)
+  var (app, file) = open("match", none, :usual)
   file.make_sure(app)
   expect file.status is :saved and Fs.changes_tried == 0
 }
@@ -98,21 +99,24 @@ fn during_another_save(path: Path, meanwhile: fn()) {
 }
 
 test "a game that's stuck in a save holds another up for five seconds, and costs it no play" {
-  var (app, file) = open("match", 2)
+  var (app, file) = open("match", 2, :usual)
   take_step(edit app)
   start = Clock.monotonic()
   during_another_save("match", () => file.keep_up(app))
   expect file.status is :failed and 5s <= Clock.monotonic() - start < 6s
 
   file.make_sure(app)
-  expect file.status is :saved and open("match", none).0 == app
+  expect file.status is :saved and open("match", none, :usual).0 == app
 
-  during_another_save("new", () => { expect open("new", 2) fails io.Error { reason: :busy, .. } })
+  during_another_save("new", () => {
+    expect open("new", 2, :usual) fails io.Error { reason: :busy, .. }
+  })
+
   expect not Fs.files.has("new")
 }
 
 test "a folder, a pipe, a device or a huge file in the match's place is a change from elsewhere" {
-  var (app, file) = open("match", 2)
+  var (app, file) = open("match", 2, :usual)
   io.remove("match")
   match each(0..4) {
     0 => io.make_folders("match")
@@ -128,20 +132,20 @@ test "a folder, a pipe, a device or a huge file in the match's place is a change
 }
 
 test "a file that can't be read isn't taken for a missing one" {
-  _ = open("match", 2)
+  _ = open("match", 2, :usual)
   before = copy Fs.files
   Fs.read.answer_next(:failed(:denied))
-  expect open("match", 3) fails io.Error { reason: :denied, .. }
+  expect open("match", 3, :usual) fails io.Error { reason: :denied, .. }
   expect Fs.files == before
 }
 
 test "another valley's match is refused, and so are a huge file and a folder" {
-  _ = open("match", 2)
-  expect open("match", 3) fails OtherValley { saved: 2, given: 3 }
+  _ = open("match", 2, :usual)
+  expect open("match", 3, :usual) fails OtherValley { saved: 2, given: 3 }
 
   Fs.files["film"] = List.filled(max_bytes + 1, u8(0))
-  expect open("film", none) fails Flaw.not_a_match
-  expect open("/tmp", none) fails Flaw.not_a_file
+  expect open("film", none, :usual) fails Flaw.not_a_match
+  expect open("/tmp", none, :usual) fails Flaw.not_a_file
 }
 
 test "a match keeps its rivals, and one with the usual rivals is refused if gentle ones are given" {
@@ -149,7 +153,7 @@ test "a match keeps its rivals, and one with the usual rivals is refused if gent
   expect open("gentle", 2, :gentle).0 == gentle
   expect open("gentle", none, each(Rivals.all)).0 == gentle
 
-  _ = open("usual", 2)
+  _ = open("usual", 2, :usual)
   expect open("usual", 2, :gentle) fails NotGentle {}
 }
 
@@ -162,7 +166,7 @@ type Event = step(Seat, gate: u8) | restart(Seat) | put(List<u8>) | remove | fil
 type Player { app: App, file: MatchFile, known: List<u8> }
 
 fn join() -> Player {
-  (app, file) = open("match", 2)
+  (app, file) = open("match", 2, :usual)
   Player { app, file, known: Fs.files["match"] }
 }
 
@@ -179,7 +183,7 @@ test "a step is saved just if the file is missing, or as that game left it" (eve
         may_save = Fs.free_bytes > 0 and (before is none or before == player.known)
         expect (player.file.status is :saved) == may_save
         if may_save {
-          expect open("match", none).0 == player.app
+          expect open("match", none, :usual).0 == player.app
           player.known = Fs.files["match"]
         } else {
           expect Fs.files.get("match") == before
@@ -199,11 +203,11 @@ test "a step is saved just if the file is missing, or as that game left it" (eve
 test "a link to a missing file starts a match there, which resumes and saves through it" {
   io.make_folders("saves")
   file_details.make_symlink("saves/match", "link")
-  expect open("link", 2).0 == App.new(2, is_match: true)
+  expect open("link", 2, :usual).0 == App.new(2, is_match: true, rivals: :usual)
 
-  var (app, file) = open("link", none)
+  var (app, file) = open("link", none, :usual)
   take_step(edit app)
   file.keep_up(app)
-  expect file.status is :saved and open("saves/match", none).0 == app
+  expect file.status is :saved and open("saves/match", none, :usual).0 == app
   expect file_details.link_target("link") == "saves/match".bytes
 }

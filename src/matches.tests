@@ -78,7 +78,7 @@ test "n and r ask before they replace a finished match" {
   }
 
   expect sitting.press("ry") == sit_down(2, file: "fresh").screen()
-  expect sit_down(file: "match").state.app == App.new(2, is_match: true)
+  expect sit_down(file: "match").state.app == App.new(2, is_match: true, rivals: :usual)
 }
 
 test "while it asks whether to replace a match, other keys do nothing" {

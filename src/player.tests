@@ -32,7 +32,7 @@ pub fn sit_down(
     (app, opened) = match_file.open(path, valley_number, rivals)
     State { app, file: opened }
   } else {
-    State { app: App.new(valley_number else random_valley(), rivals: rivals) }
+    State { app: App.new(valley_number else random_valley(), is_match: false, rivals: rivals) }
   }
 
   var sitting = Sitting { state, session: ui.Session.new((80, 24)) }
@@ -56,7 +56,7 @@ pub table Point  | steps: Size {
 
 // Returns a match on valley 2 that was played plainly up to this point.
 pub fn match_at(point: Point) -> App {
-  var app = App.new(2, is_match: true)
+  var app = App.new(2, is_match: true, rivals: :usual)
   for _ in 0..point.steps { take_step(edit app) }
   app
 }

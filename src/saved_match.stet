@@ -10,7 +10,7 @@ import ./seal { damage_shows, has_seal, is_damaged_at, seal, unseal }
 pub data SavedSeason { gates: List<Size>, releases: Size }
 pub data SavedMatch { valley: u64, rivals: Rivals = :usual, seasons: List<SavedSeason> }
 
-// The usual rivals aren't named, as they weren't before there were others.
+// The usual rivals are the default and aren't named, as they weren't before there were others.
 pub SavedMatch is Json {
   is_saved = true
   omits_defaults = true

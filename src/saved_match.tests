@@ -3,7 +3,7 @@ import ./samples { match_after, steps_per_match, take_step, totals }
 fn resume_text(text: Str) -> App { SavedMatch.decode(text).resume() }
 
 test "a match is saved as its play so far, which later versions have to read too" {
-  var app = App.new(2, is_match: true)
+  var app = App.new(2, is_match: true, rivals: :usual)
   for _ in 0..3 { take_step(edit app) }
   unsealed = `{"valley":2,"seasons":[{"gates":[0,3,0],"releases":0}]}`
   text = `{"check":"233eeab100000037","match":` + unsealed + `,"game":"sluice"}`
@@ -48,9 +48,9 @@ test "a match that's resumed after every step ends as one that never stopped" {
 }
 
 test "a tried gate is let go, and a release that was running starts again" {
-  var app = App.new(2, is_match: true)
+  var app = App.new(2, is_match: true, rivals: :usual)
   app.select(5)
-  expect SavedMatch.of(app).resume() == App.new(2, is_match: true)
+  expect SavedMatch.of(app).resume() == App.new(2, is_match: true, rivals: :usual)
 
   for _ in 0..3 { take_step(edit app) }
   before = copy app
@@ -75,7 +75,10 @@ fn check_refused_or_same(damaged: [u8], app: App) {
 
 test "a save with any one byte changed, added or lost is refused, or opens as the same match" {
   set_time_limit(120s)
-  app = each(match_after(3, seasons: 3, rivals: :gentle), App.new(2, is_match: true))
+  app = each(
+    match_after(3, seasons: 3, rivals: :gentle),
+    App.new(2, is_match: true, rivals: :usual),
+  )
   good = SavedMatch.of(app).encode().into_bytes()
   for at in 0..=good.size {
     (before, after) = (good[..at], good[min(at + 1, good.size)..])

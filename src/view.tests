@@ -197,7 +197,7 @@ test "after a gentle harvest, r and n start gentle seasons" {
   expect sitting.finish() == page
   Random.below.answer_next(40)
   expect sitting.press("n").contains("Gentle rivals")
-  expect sitting.state.app == App.new(41, rivals: :gentle)
+  expect sitting.state.app == App.new(41, is_match: false, rivals: :gentle)
 }
 
 // The page of rules
