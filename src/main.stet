@@ -6,7 +6,6 @@ import io
 import screen_io { ScreenIo }
 import terminal
 import extra/term_ui as ui
-import ./app { App, random_valley }
 import ./computer { Rivals }
 import ./match_file { NotGentle, OtherValley }
 import ./saved_match { Flaw }
@@ -48,7 +47,7 @@ fn main() -> u8 {
   options = cli.read<Options>("sluice") catch e { return cli.report(e) }
   rivals: Rivals = if options.gentle { :gentle } else { :usual }
   var state = if options.match_file is some(name) {
-    (app, file) = match_file.open(name.path(), options.valley, rivals) catch e {
+    view.State.open_match(name.path(), options.valley, rivals) catch e {
       return io.report(1, match e {
         io.Error(error) => "sluice: {error}"
         Flaw(flaw) => "sluice: {name}: {flaw.reason}"
@@ -57,12 +56,8 @@ fn main() -> u8 {
         NotGentle(_) => "sluice: {name}: its match has the usual rivals, not gentle ones"
       })
     }
-
-    view.State { app, file }
   } else {
-    view.State {
-      app: App.new(options.valley else random_valley(), is_match: false, rivals: rivals),
-    }
+    view.State.start_season(options.valley, rivals)
   }
 
   ending = run_on_screen(edit state) catch e {

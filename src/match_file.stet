@@ -43,7 +43,9 @@ pub fn open(path: Path, valley_number: u64?, rivals: Rivals) -> (App, MatchFile)
     last read_if_there returned some(contents) and result.1.own == [contents]
   }
 
-  claim if succeeds { result.1.latest == SavedMatch.of(result.0) }
+  claim if succeeds {
+    result.0.is_match and result.1.latest == SavedMatch.of(result.0)
+  }
 
   // Whoever asks for gentle rivals never gets the usual ones.
   claim if succeeds and rivals is :gentle { result.0.rivals is :gentle }

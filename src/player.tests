@@ -2,9 +2,8 @@
 // valley 2, and Osk does in valley 3.
 import io
 import extra/term_ui as ui
-import ./app { App, random_valley }
+import ./app { App }
 import ./computer { Rivals }
-import ./match_file
 import ./samples { steps_per_match, steps_per_season, take_step }
 import ./saved_match { SavedMatch }
 import ./view { State, show }
@@ -29,10 +28,9 @@ pub fn sit_down(
   keys: Str = "\r",
 ) -> Sitting {
   state = if file is some(path) {
-    (app, opened) = match_file.open(path, valley_number, rivals)
-    State { app, file: opened }
+    State.open_match(path, valley_number, rivals)
   } else {
-    State { app: App.new(valley_number else random_valley(), is_match: false, rivals: rivals) }
+    State.start_season(valley_number, rivals)
   }
 
   var sitting = Sitting { state, session: ui.Session.new((80, 24)) }

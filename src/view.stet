@@ -4,6 +4,7 @@ import extra/tui { Frame }
 import ./app { App, random_valley }
 import ./board
 import ./canal_map { letter }
+import ./computer { Rivals }
 import ./help
 import ./match_file { MatchFile }
 import ./paint
@@ -14,13 +15,25 @@ pub const thinking_time = 1800ms
 const release_step_time = 100ms
 
 // Where to play after the last harvest.
-pub type Another = new_valley | same_valley
+type Another = new_valley | same_valley
 
 // The game only goes on while the page is `game`.
-pub type Page = help | game | confirm_quit | confirm_replace(Another)
+type Page = help | game | confirm_quit | confirm_replace(Another)
 
-// A single season has no file.
-pub data State { app: App, file: MatchFile? = none, page: Page = :help }
+// `app.is_match` says whether this is a match, and `file` is only asked about its saves.
+pub type State { pub readonly app: App, file: MatchFile?, page: Page = :help }
+  // Every match has a file, and a single season never does.
+  claim @app.is_match == (@file is not none)
+
+pub fn State.start_season(valley_number: u64?, rivals: Rivals) -> State {
+  app = App.new(valley_number else random_valley(), is_match: false, rivals: rivals)
+  State { app, file: none }
+}
+
+pub fn State.open_match(path: Path, valley_number: u64?, rivals: Rivals) -> State {
+  (app, file) = match_file.open(path, valley_number, rivals)
+  State { app, file }
+}
 
 fn State.is_unsaved_match(self) -> Bool { @file is some(file) and file.status is not :saved }
 
@@ -46,7 +59,7 @@ fn show_paused(edit state: State) {
   needs = "Paused. The valley needs a window of {paint.columns} by {paint.rows}, or q quits."
   ui.text(if state.is_unsaved_match() { "{warning(state)} {needs}" } else { needs })
   if ui.is_pressed(:char('q')) {
-    if state.file is none { ui.quit() } else { ask_to_quit(edit state) }
+    if state.app.is_match { ask_to_quit(edit state) } else { ui.quit() }
   }
 }
 
@@ -93,9 +106,10 @@ fn ask_to_quit(edit state: State) {
   if edit state.file is some(file) { file.make_sure(state.app) }
 
   game = state.app.game
-  would_lose_play = match state.file {
-    some(file) => file.status is not :saved
-    none => not game.moves.is_empty() and game.stage() is not :harvest
+  would_lose_play = if state.app.is_match {
+    state.is_unsaved_match()
+  } else {
+    not game.moves.is_empty() and game.stage() is not :harvest
   }
 
   if would_lose_play { state.page = :confirm_quit } else { ui.quit() }
