@@ -6,6 +6,7 @@ import ./field { Condition, Farmer }
 pub const columns = 80
 pub const rows = 24
 pub const message_row = rows - 2
+pub const key_row = rows - 1
 
 // The board and the harvest page leave this row free for a warning, and a label at its right.
 pub const spare_row = 17
@@ -47,14 +48,13 @@ pub fn centered(edit frame: Frame, middle: Int, row: Int, text: Str, style: Styl
   frame.put(middle - (text.char_count() - 1) / 2, row, text, style)
 }
 
-// Lists keys, each with what it does, on the bottom row, after any question that they answer.
-pub fn key_line(edit frame: Frame, question: Str?, keys: [(Text, Text)]) {
+// Lists keys, each with what it does, on the bottom row.
+pub fn key_line(edit frame: Frame, keys: [(Text, Text)], indent: Size = 0) {
   var runs = List<Run>()
-  if question is some(text) { runs.push(Run { text: "{text}   ", style: changed }) }
   for (key, action) in keys {
     runs.push(Run { text: key, style: plain })
     runs.push(Run { text: " {action}   ", style: faint })
   }
 
-  frame.put_row(1, rows - 1, runs)
+  frame.put_row(1 + indent, key_row, runs)
 }

@@ -8,20 +8,18 @@ import ./computer { Rivals }
 import ./help
 import ./match_file { MatchFile }
 import ./paint
+import ./question { Another, Question }
 import ./results
 
 // A computer farmer's move is shown for this long before it's made.
 pub const thinking_time = 1800ms
 const release_step_time = 100ms
 
-// Where to play after the last harvest.
-type Another = new_valley | same_valley
-
-// The game only goes on while the page is `game`.
-type Page = help | game | confirm_quit | confirm_replace(Another)
+// The game only goes on while the mode is `playing`.
+type Mode = reading_rules | playing | asking(Question)
 
 // `app.is_match` says whether this is a match, and `file` is only asked about its saves.
-pub type State { pub readonly app: App, file: MatchFile?, page: Page = :help }
+pub type State { pub readonly app: App, file: MatchFile?, mode: Mode = :reading_rules }
   // Every match has a file, and a single season never does.
   claim @app.is_match == (@file is not none)
 
@@ -35,7 +33,14 @@ pub fn State.open_match(path: Path, valley_number: u64?, rivals: Rivals) -> Stat
   State { app, file }
 }
 
-fn State.is_unsaved_match(self) -> Bool { @file is some(file) and file.status is not :saved }
+// Returns none unless this is a match that isn't saved.
+fn State.warning(self) -> Text? {
+  match try @file?.status {
+    :saved => none
+    :failed => "The match isn't saved."
+    :changed_elsewhere => "The match isn't saved. FILE was changed elsewhere."
+  }
+}
 
 // This runs again after every key or timer, so the state only changes inside a handler.
 pub fn show(edit state: State) {
@@ -49,75 +54,70 @@ pub fn show(edit state: State) {
   })
 }
 
-// The warning comes first, since the window may have no room for the rest.
 fn show_paused(edit state: State) {
-  if state.is_unsaved_match() and state.page is :confirm_quit {
-    ui.text("{warning(state)} y quits, n doesn't.")
-    return take_answer(edit state)
+  if state.mode is :asking(question) and question is :quit_unsaved(_) {
+    ui.text("{question.text()} y quits, n doesn't.")
+    return take_answer(edit state, question)
   }
 
+  // The warning comes first, since the window may have no room for the rest.
   needs = "Paused. The valley needs a window of {paint.columns} by {paint.rows}, or q quits."
-  ui.text(if state.is_unsaved_match() { "{warning(state)} {needs}" } else { needs })
-  if ui.is_pressed(:char('q')) {
-    if state.app.is_match { ask_to_quit(edit state) } else { ui.quit() }
-  }
+  ui.text(if state.warning() is some(warning) { "{warning} {needs}" } else { needs })
+  if ui.is_pressed(:char('q')) { quit_or_ask(edit state, is_window_small: true) }
 }
 
 fn handle_events(edit state: State) {
-  match state.page {
-    :help => {
-      if is_go_pressed() or ui.is_pressed(:escape) or ui.is_pressed(:char('?')) {
-        state.page = :game
-      }
-
-      if ui.is_pressed(:char('q')) { ask_to_quit(edit state) }
+  match state.mode {
+    :reading_rules => if is_go_pressed() or ui.is_pressed(:escape) or ui.is_pressed(:char('?')) {
+      state.mode = :playing
     }
-    :game => {
+    :playing => {
       if state.app.game.stage() is :harvest {
         offer_another(edit state)
       } else {
         play(edit state.app)
       }
 
-      // This comes before the page is drawn, so a step is never shown before its save is tried.
-      if edit state.file is some(file) { file.keep_up(state.app) }
-
-      if ui.is_pressed(:char('?')) { state.page = :help }
-      if ui.is_pressed(:char('q')) { ask_to_quit(edit state) }
+      if ui.is_pressed(:char('?')) { state.mode = :reading_rules }
     }
-    :confirm_quit => take_answer(edit state)
-    :confirm_replace(another) => {
-      if ui.is_pressed(:char('y')) {
-        start_another(edit state.app, another)
-        if edit state.file is some(file) { file.keep_up(state.app) }
-        state.page = :game
-      }
+    :asking(question) => take_answer(edit state, question)
+  }
 
-      if is_back_pressed() { state.page = :game }
-    }
+  // This comes before the page is drawn, so a step is never shown before its save is tried.
+  if edit state.file is some(file) { file.keep_up(state.app) }
+
+  if state.mode is not :asking(_) and ui.is_pressed(:char('q')) {
+    quit_or_ask(edit state, is_window_small: false)
   }
 }
 
 fn is_go_pressed() -> Bool { ui.is_pressed(:enter) or ui.is_pressed(:char(' ')) }
-fn is_back_pressed() -> Bool { ui.is_pressed(:char('n')) or ui.is_pressed(:escape) }
 
 // The q key is next to gate a's, so play that isn't saved isn't lost to one slip.
-fn ask_to_quit(edit state: State) {
+fn quit_or_ask(edit state: State, is_window_small: Bool) {
   if edit state.file is some(file) { file.make_sure(state.app) }
-
-  game = state.app.game
-  would_lose_play = if state.app.is_match {
-    state.is_unsaved_match()
-  } else {
-    not game.moves.is_empty() and game.stage() is not :harvest
-  }
-
-  if would_lose_play { state.page = :confirm_quit } else { ui.quit() }
+  question = state.question_before_quitting(is_window_small) else return ui.quit()
+  state.mode = :asking(question)
 }
 
-fn take_answer(edit state: State) {
-  if ui.is_pressed(:char('y')) { ui.quit() }
-  if is_back_pressed() { state.page = :game }
+fn State.question_before_quitting(self, is_window_small: Bool) -> Question? {
+  if @app.is_match { return :quit_unsaved(try @warning()) }
+  is_under_way = not @app.game.moves.is_empty() and @app.game.stage() is not :harvest
+  if is_under_way and not is_window_small { :give_up_season } else { none }
+}
+
+fn take_answer(edit state: State, question: Question) {
+  if ui.is_pressed(:char('y')) {
+    match question {
+      :give_up_season | :quit_unsaved(_) => ui.quit()
+      :replace_match(another) => {
+        start_another(edit state.app, another)
+        state.mode = :playing
+      }
+    }
+  }
+
+  if ui.is_pressed(:char('n')) or ui.is_pressed(:escape) { state.mode = :playing }
 }
 
 fn play(edit app: App) {
@@ -151,7 +151,7 @@ fn offer_another(edit state: State) {
 // Another match would replace this one's result in the file.
 fn ask_for_another(edit state: State, another: Another) {
   if state.app.is_match {
-    state.page = :confirm_replace(another)
+    state.mode = :asking(:replace_match(another))
   } else {
     start_another(edit state.app, another)
   }
@@ -164,7 +164,7 @@ fn start_another(edit app: App, another: Another) {
 
 fn draw_centered(edit frame: Frame, state: State) {
   var page = paint.blank((paint.columns, paint.rows))
-  if state.page is :help {
+  if state.mode is :reading_rules {
     help.draw(edit page, state.app.rivals)
   } else if state.app.game.stage() is :harvest {
     results.draw(edit page, state.app)
@@ -172,42 +172,27 @@ fn draw_centered(edit frame: Frame, state: State) {
     board.draw(edit page, state.app)
   }
 
-  if state.page is not :help and state.app.rivals is :gentle {
+  if state.mode is not :reading_rules and state.app.rivals is :gentle {
     label = "Gentle rivals"
     page.put(paint.columns - 1 - label.size, paint.spare_row, label, paint.good)
   }
 
-  if state.is_unsaved_match() {
-    row = if state.page is :help { help.spare_row } else { paint.spare_row }
-    page.put(0, row, " {warning(state)} ", paint.alarm)
-  } else if state.page is :confirm_quit {
-    page.put(1, paint.message_row, "Give up this season?".pad_end(paint.columns), paint.changed)
+  if state.warning() is some(warning) {
+    row = if state.mode is :reading_rules { help.spare_row } else { paint.spare_row }
+    page.put(0, row, " {warning} ", paint.alarm)
   }
 
-  // The totals and a warning take up the rows above, so this question goes before its keys.
-  question: Text? = if state.page is :confirm_replace(_) { "Replace this match?" } else { none }
-  paint.key_line(edit page, question, keys(state))
+  match state.mode {
+    :reading_rules => paint.key_line(edit page, [("Enter", "play"), ("q", "quit")])
+    :playing => paint.key_line(edit page, game_keys(state.app) + [("?", "rules"), ("q", "quit")])
+    :asking(question) => question.draw(edit page)
+  }
 
   // While the window is being resized, the frame can be smaller than the page for a pass.
   left = max(frame.columns - paint.columns, 0) / 2
   top = max(frame.rows - paint.rows, 0) / 2
   frame = paint.blank((frame.columns, frame.rows))
   frame.put_frame(left, top, page)
-}
-
-fn warning(state: State) -> Text {
-  cause = if state.file?.status == :changed_elsewhere { " FILE was changed elsewhere." } else { "" }
-  question = if state.page is :confirm_quit { " Quit anyway?" } else { "" }
-  "The match isn't saved.{cause}{question}"
-}
-
-fn keys(state: State) -> List<(Text, Text)> {
-  match state.page {
-    :help => [("Enter", "play"), ("q", "quit")]
-    :game => game_keys(state.app) + [("?", "rules"), ("q", "quit")]
-    :confirm_quit => [("y", "quit"), ("n", "play on")]
-    :confirm_replace(_) => [("y", "replace it"), ("n", "keep it")]
-  }
 }
 
 fn game_keys(app: App) -> List<(Text, Text)> {
