@@ -49,7 +49,7 @@ pub fn show(edit state: State) {
       show_paused(edit state)
     } else {
       handle_events(edit state)
-      ui.canvas((edit frame) => draw_centered(edit frame, state))
+      ui.canvas((edit frame) => draw_centered(edit frame, page_for(state)))
     }
   })
 }
@@ -162,37 +162,55 @@ fn start_another(edit app: App, another: Another) {
   app = App.new(valley_number, app.is_match, app.rivals)
 }
 
-fn draw_centered(edit frame: Frame, state: State) {
-  var page = paint.blank((paint.columns, paint.rows))
-  if state.mode is :reading_rules {
-    help.draw(edit page, state.app.rivals)
-  } else if state.app.game.stage() is :harvest {
-    results.draw(edit page, state.app)
-  } else {
-    board.draw(edit page, state.app)
-  }
-
-  if state.mode is not :reading_rules and state.app.rivals is :gentle {
-    label = "Gentle rivals"
-    page.put(paint.columns - 1 - label.size, paint.spare_row, label, paint.good)
-  }
-
-  if state.warning() is some(warning) {
-    row = if state.mode is :reading_rules { help.spare_row } else { paint.spare_row }
-    page.put(0, row, " {warning} ", paint.alarm)
-  }
-
-  match state.mode {
-    :reading_rules => paint.key_line(edit page, [("Enter", "play"), ("q", "quit")])
-    :playing => paint.key_line(edit page, game_keys(state.app) + [("?", "rules"), ("q", "quit")])
-    :asking(question) => question.draw(edit page)
-  }
-
+fn draw_centered(edit frame: Frame, page: Frame) {
   // While the window is being resized, the frame can be smaller than the page for a pass.
-  left = max(frame.columns - paint.columns, 0) / 2
-  top = max(frame.rows - paint.rows, 0) / 2
+  left = max(frame.columns - page.columns, 0) / 2
+  top = max(frame.rows - page.rows, 0) / 2
   frame = paint.blank((frame.columns, frame.rows))
   frame.put_frame(left, top, page)
+}
+
+fn page_for(state: State) -> Frame {
+  var page = paint.blank((paint.columns, paint.rows))
+  match state.mode {
+    :reading_rules => {
+      help.draw(edit page, state.app.rivals)
+      draw_warning(edit page, help.spare_row, state)
+      paint.key_line(edit page, [("Enter", "play"), ("q", "quit")])
+    }
+    :playing => {
+      draw_game(edit page, state)
+      paint.key_line(edit page, game_keys(state.app) + [("?", "rules"), ("q", "quit")])
+    }
+    :asking(question) => {
+      draw_game(edit page, state)
+      question.draw(edit page)
+    }
+  }
+
+  page
+}
+
+// Draws the board or the harvest, and fills in the row that they leave spare.
+fn draw_game(edit page: Frame, state: State) {
+  app = state.app
+  if app.game.stage() is :harvest {
+    results.draw(edit page, app)
+  } else {
+    board.draw(edit page, app)
+  }
+
+  if app.rivals is :gentle { draw_gentle_label(edit page) }
+  draw_warning(edit page, paint.spare_row, state)
+}
+
+fn draw_gentle_label(edit page: Frame) {
+  label = "Gentle rivals"
+  page.put(paint.columns - 1 - label.size, paint.spare_row, label, paint.good)
+}
+
+fn draw_warning(edit page: Frame, row: Int, state: State) {
+  if state.warning() is some(warning) { page.put(0, row, " {warning} ", paint.alarm) }
 }
 
 fn game_keys(app: App) -> List<(Text, Text)> {
