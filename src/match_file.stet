@@ -14,21 +14,33 @@ const time_for_turn = 5s
 
 pub type Status = saved | failed | changed_elsewhere
 
+// What a game has put in its file, or found there when it opened it. `last_good` is what it last
+// read or saved. `unsynced` is what its failed saves may have left since, which can be read, but
+// might not outlast a power cut.
+data Own { last_good: List<u8>, unsynced: List<List<u8>> }
+
+spec fn Own.all(self) -> [List<u8>] { [@last_good] + @unsynced }
+
+// What a save may replace. It can always go ahead if the file is missing.
+type Replacing = nothing | own(read Own)
+
+fn Replacing.allows(self, found: [u8]) -> Bool {
+  :own(own) = self else return false
+  found == own.last_good or own.unsynced.has(found)
+}
+
 // `latest` is the match as it was when it was opened or a save was last tried.
-//
-// `own` is all that a save may replace: first what this game last read or saved, and then whatever
-// its failed saves may have left there since.
 pub type MatchFile {
   path: Path,
   latest: SavedMatch,
-  own: List<List<u8>>,
+  own: Own,
   pub readonly status: Status = :saved,
 }
-  claim not @own.is_empty()
-
   // Nothing but a save that this game has tried becomes its own.
   claim every method {
-    every bytes in @own { (old @own).has(bytes) or bytes == @latest.encode().bytes }
+    every bytes in @own.all() {
+      (old @own).all().has(bytes) or bytes == @latest.encode().bytes
+    }
   }
 
 pub data OtherValley { saved: u64, given: u64 }
@@ -38,9 +50,9 @@ pub data NotGentle {}
 // resumed match keeps its own rivals, so a gentle one opens whichever are given.
 pub fn open(path: Path, valley_number: u64?, rivals: Rivals) -> (App, MatchFile) {
   // Only a file that's missing is written, so one that's refused stays as it was.
-  claim before save_over(_, own, _) { own.is_empty() }
+  claim before save_over(_, replacing, _) { replacing is :nothing }
   claim if succeeds {
-    last read_if_there returned some(contents) and result.1.own == [contents]
+    last read_if_there returned some(contents) and result.1.own.all() == [contents]
   }
 
   claim if succeeds {
@@ -54,7 +66,11 @@ pub fn open(path: Path, valley_number: u64?, rivals: Rivals) -> (App, MatchFile)
     fresh = App.new(valley_number else random_valley(), is_match: true, rivals: rivals)
 
     // If another game has just started one there, that's the match to resume.
-    save_over(path, [], SavedMatch.of(fresh).encode()) catch io.Error { reason: :changed, .. } {}
+    save_over(
+      path,
+      :nothing,
+      SavedMatch.of(fresh).encode(),
+    ) catch io.Error { reason: :changed, .. } {}
   }
 
   contents = read_if_there(path) else fail io.error(path, :missing)
@@ -66,7 +82,7 @@ pub fn open(path: Path, valley_number: u64?, rivals: Rivals) -> (App, MatchFile)
 
   if rivals is :gentle and latest.rivals is not :gentle { fail NotGentle {} }
 
-  (app, MatchFile { path, latest, own: [contents] })
+  (app, MatchFile { path, latest, own: Own { last_good: contents, unsynced: [] } })
 }
 
 // It looks first, since reading a named pipe could wait forever.
@@ -77,9 +93,9 @@ fn read_if_there(path: Path) -> List<u8>? {
   io.read(path)
 }
 
-// Replaces the whole file or none of it. Fails with `changed` if it holds something that isn't
-// `own`.
-fn save_over(path: Path, own: [List<u8>], contents: [u8]) {
+// Replaces the whole file or none of it. Fails with `changed` if it holds something that
+// `replacing` doesn't allow.
+fn save_over(path: Path, replacing: Replacing, contents: [u8]) {
   claim if succeeds { io.update returned _ }
   claim before io.update(updated, _, _, _) { identical(updated, path) }
 
@@ -93,10 +109,11 @@ fn save_over(path: Path, own: [List<u8>], contents: [u8]) {
   io.update(path, max_bytes, time_for_turn, found => {
     // Nothing is overwritten that isn't this game's own.
     claim if succeeds {
-      result == contents and if found is some(bytes) { own.has(bytes) }
+      result == contents
+        and if found is some(bytes) { replacing is :own(own) and own.all().has(bytes) }
     }
 
-    if found is some(bytes) and not own.has(bytes) { fail io.error(path, :changed) }
+    if found is some(bytes) and not replacing.allows(bytes) { fail io.error(path, :changed) }
     copy contents
   })
 }
@@ -142,30 +159,29 @@ pub fn MatchFile.make_sure(edit self, app: App) {
   if is_there { @status = :saved } else { @save(now) }
 }
 
-// What a failed save left can be read, but might not outlast a power cut.
 fn MatchFile.safely_holds(self, saved: SavedMatch) -> Bool {
   contents = read_if_there(@path) else return false
-  not @own[1..].has(contents) and SavedMatch.decode(contents) == saved
+  not @own.unsynced.has(contents) and SavedMatch.decode(contents) == saved
 }
 
 fn MatchFile.save(edit self, saved: SavedMatch) {
   claim @latest == saved and (@status is :saved) == (save_over returned _)
-  claim before save_over(path, own, contents) {
-    identical(path, old @path) and own == old @own and contents == saved.encode().bytes
+  claim before save_over(path, replacing, contents) {
+    identical(path, old @path) and replacing == :own(old @own) and contents == saved.encode().bytes
   }
 
   @latest = saved
   contents = saved.encode().into_bytes()
-  save_over(@path, @own, contents) catch e {
+  save_over(@path, :own(@own), contents) catch e {
     is_changed = e.reason is :changed
     @status = if is_changed { :changed_elsewhere } else { :failed }
 
     // A save that fails as it's synced has already replaced the file.
-    if not is_changed and may_hold(@path, contents) { @own.push(contents) }
+    if not is_changed and may_hold(@path, contents) { @own.unsynced.push(contents) }
     return
   }
 
-  @own = [contents]
+  @own = Own { last_good: contents, unsynced: [] }
   @status = :saved
 }
 
