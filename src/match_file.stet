@@ -64,13 +64,10 @@ pub fn open(path: Path, valley_number: u64?, rivals: Rivals) -> (App, MatchFile)
 
   if io.stat(path) is none {
     fresh = App.new(valley_number else random_valley(), is_match: true, rivals: rivals)
+    first_save = SavedMatch.of(fresh).encode()
 
     // If another game has just started one there, that's the match to resume.
-    save_over(
-      path,
-      :nothing,
-      SavedMatch.of(fresh).encode(),
-    ) catch io.Error { reason: :changed, .. } {}
+    save_over(path, :nothing, first_save) catch io.Error { reason: :changed, .. } {}
   }
 
   contents = read_if_there(path) else fail io.error(path, :missing)
@@ -85,11 +82,16 @@ pub fn open(path: Path, valley_number: u64?, rivals: Rivals) -> (App, MatchFile)
   (app, MatchFile { path, latest, own: Own { last_good: contents, unsynced: [] } })
 }
 
+// Returns the reason, if this can't be a saved match whatever it holds.
+fn flaw_of(stat: io.Stat) -> Flaw? {
+  if stat.kind is not :file { return :not_a_file }
+  if stat.size > max_bytes { :not_a_match } else { none }
+}
+
 // It looks first, since reading a named pipe could wait forever.
 fn read_if_there(path: Path) -> List<u8>? {
   stat = try io.stat(path)
-  if stat.kind is not :file { fail Flaw.not_a_file }
-  if stat.size > max_bytes { fail Flaw.not_a_match }
+  if flaw_of(stat) is some(flaw) { fail flaw }
   io.read(path)
 }
 
@@ -100,10 +102,8 @@ fn save_over(path: Path, replacing: Replacing, contents: [u8]) {
   claim before io.update(updated, _, _, _) { identical(updated, path) }
 
   match io.stat(path) {
-    some(stat) => if stat.kind is not :file or stat.size > max_bytes {
-      fail io.error(path, :changed)
-    }
-    none => check_missing_file(path)
+    some(stat) => if flaw_of(stat) is not none { fail io.error(path, :changed) }
+    none => refuse_link_into_missing_folder(path)
   }
 
   io.update(path, max_bytes, time_for_turn, found => {
@@ -118,9 +118,9 @@ fn save_over(path: Path, replacing: Replacing, contents: [u8]) {
   })
 }
 
-// Fails with `missing` if the path is a link into a missing folder. The runtime denies those, and
-// in a save it also prints a message of its own. The path that the link leads to is never used.
-fn check_missing_file(path: Path) {
+// The runtime denies such a link, and in a save it also prints a message of its own, so this fails
+// with `missing` first. The path that the link leads to is never used.
+fn refuse_link_into_missing_folder(path: Path) {
   _ = file_details.resolve_link(path) catch io.Error { reason: :denied, .. } {
     fail io.error(path, :missing)
   }
@@ -155,13 +155,17 @@ pub fn MatchFile.make_sure(edit self, app: App) {
   claim before MatchFile.save(_, saved) { saved == SavedMatch.of(app) }
 
   now = SavedMatch.of(app)
-  is_there = @safely_holds(now) catch _ { false }
-  if is_there { @status = :saved } else { @save(now) }
+  if @is_surely_on_disk(now) { @status = :saved } else { @save(now) }
 }
 
-fn MatchFile.safely_holds(self, saved: SavedMatch) -> Bool {
-  contents = read_if_there(@path) else return false
-  not @own.unsynced.has(contents) and SavedMatch.decode(contents) == saved
+// If the file can't be read, this says no. That only costs a save, where a wrong yes would let the
+// player quit and lose the match.
+fn MatchFile.is_surely_on_disk(self, saved: SavedMatch) -> Bool {
+  (read_if_there(@path) is some(contents)
+      and not @own.unsynced.has(contents)
+      and SavedMatch.decode(contents) == saved) catch _ {
+    false
+  }
 }
 
 fn MatchFile.save(edit self, saved: SavedMatch) {
@@ -175,9 +179,7 @@ fn MatchFile.save(edit self, saved: SavedMatch) {
   save_over(@path, :own(@own), contents) catch e {
     is_changed = e.reason is :changed
     @status = if is_changed { :changed_elsewhere } else { :failed }
-
-    // A save that fails as it's synced has already replaced the file.
-    if not is_changed and may_hold(@path, contents) { @own.unsynced.push(contents) }
+    if not is_changed and failed_save_may_remain(@path, contents) { @own.unsynced.push(contents) }
     return
   }
 
@@ -185,7 +187,9 @@ fn MatchFile.save(edit self, saved: SavedMatch) {
   @status = :saved
 }
 
-fn may_hold(path: Path, contents: [u8]) -> Bool {
+// A save that fails as it's synced has already replaced the file. If the file can't be read, this
+// says yes, since a wrong no would have later saves take this game's own bytes for someone else's.
+fn failed_save_may_remain(path: Path, contents: [u8]) -> Bool {
   found = read_if_there(path) catch _ { return true }
   found == contents
 }

@@ -68,6 +68,21 @@ test "wherever a save fails, making sure puts the match safely on the disk" {
   expect file.status is :saved and open("match", none, :usual).0 == app
 }
 
+test "making sure saves again if the file can't be read" {
+  var (app, file) = open("match", 2, :usual)
+  changes = Fs.changes_tried
+  Fs.read.answer_next(:failed(:denied))
+  file.make_sure(app)
+  expect file.status is :saved and Fs.changes_tried > changes
+}
+
+test "a failed save is taken to have reached a file that can't be read" {
+  _ = open("match", 2, :usual)
+  expect not failed_save_may_remain("match", "another save")
+  Fs.read.answer_next(:failed(:denied))
+  expect failed_save_may_remain("match", "another save")
+}
+
 test "the same move in another game is a change from elsewhere, but the file does hold the match" {
   var (app, one) = open("match", 2, :usual)
   var other = open("match", 2, :usual).1
