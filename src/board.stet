@@ -19,9 +19,12 @@ const match_outlook_column = 27
 
 pub fn draw(edit frame: Frame, app: App) {
   game = app.game
-  canal = if app.pending_move() is some(gate) { game.canal.toggled(gate) } else { game.canal }
+
+  // The map, the plots and the message all show this one canal, so they can't disagree.
+  preview = if app.pending_move() is some(gate) { game.canal.toggled(gate) } else { game.canal }
   scene = Scene {
     canal: game.canal,
+    preview,
     release: game.releases[game.round],
     held: game.held_gate(),
     selected: app.selected,
@@ -30,9 +33,9 @@ pub fn draw(edit frame: Frame, app: App) {
 
   draw_heading(edit frame, app)
   canal_map.draw(edit frame, scene)
-  plots.draw(edit frame, game, canal)
+  plots.draw(edit frame, game, preview)
   draw_farmers(edit frame, app)
-  frame.put_row(1, paint.message_row, message(app, canal))
+  frame.put_row(1, paint.message_row, message(app, preview))
 }
 
 fn draw_heading(edit frame: Frame, app: App) {

@@ -15,10 +15,11 @@ table Stretch | left: Str | bar: Str | right: Str | channel: Str | style: Style 
   rushing     | "╔"       | "═"      | "╗"        | "║"          | paint.ink(159, bold: true)
 }
 
-// If `selected` is a gate that may move, the map shows the canal as it would be after that. During
-// a release, `front` is the row that the water has reached.
+// The map shows `preview`, and marks where its water differs from that of `canal`, which is how the
+// gates stand. During a release, `front` is the row that the water has reached.
 pub data Scene {
   canal: Canal,
+  preview: Canal,
   release: Size,
   held: Size? = none,
   selected: Size? = none,
@@ -29,17 +30,11 @@ pub data Scene {
 pub fn letter(gate: Size) -> Char { Char(u8('a' + gate)) }
 
 pub fn draw(edit frame: Frame, scene: Scene) {
-  canal = if scene.selected is some(gate) and scene.held != gate {
-    scene.canal.toggled(gate)
-  } else {
-    scene.canal
-  }
-
+  canal = scene.preview
   picture = Picture {
     layout: Layout.new(canal),
     flow: canal.flow(scene.release),
     flow_before: scene.canal.flow(scene.release),
-    canal,
     scene,
   }
 
@@ -54,8 +49,8 @@ pub fn draw(edit frame: Frame, scene: Scene) {
   for junction in 0..canal.junctions.size { picture.draw_junction(edit frame, junction) }
 }
 
-// `canal` and `flow` include the selected gate's move, and `flow_before` doesn't.
-data Picture { scene: Scene, canal: Canal, layout: Layout, flow: Flow, flow_before: Flow }
+// `flow` is through the scene's preview, and `flow_before` is through its canal.
+data Picture { scene: Scene, layout: Layout, flow: Flow, flow_before: Flow }
 
 fn Picture.stretch(self, units: Size, row: Int) -> Stretch {
   if units == 0 { return :dry }
@@ -66,14 +61,14 @@ fn Picture.draw_junction(self, edit frame: Frame, junction: Size) {
   arrow = @layout.junctions[junction]
   units = @flow.reaching[junction]
   stretch = @stretch(units, arrow.row)
-  gates = @canal.gates_of(junction)
+  gates = @scene.preview.gates_of(junction)
   left = @layout.gates[gates[0]].column
   between = @layout.gates[gates[gates.size - 1]].column - left - 1
   bar = "{stretch.left}{stretch.bar.repeat(between)}{stretch.right}"
   frame.put(left, arrow.row, bar, stretch.style)
 
   // With three gates, the arrow stands in for the middle one's branch.
-  glyph = if @canal.junctions[junction] is :left { "◄" } else { "►" }
+  glyph = if @scene.preview.junctions[junction] is :left { "◄" } else { "►" }
   frame.put(arrow.column, arrow.row, glyph, if units > 0 { paint.strong } else { stretch.style })
 
   // This ends just short of the nearest channel that there can be on the right.
@@ -84,13 +79,13 @@ fn Picture.draw_junction(self, edit frame: Frame, junction: Size) {
 }
 
 fn Picture.spills(self, junction: Size) -> Bool {
-  @flow.reaching[junction] > 0 and @canal.open_gates(junction).is_empty()
+  @flow.reaching[junction] > 0 and @scene.preview.open_gates(junction).is_empty()
 }
 
 fn Picture.draw_gate(self, edit frame: Frame, gate: Size) {
   is_selected = @scene.selected == gate
   at = @layout.gates[gate]
-  is_open = @canal.gates[gate].is_open
+  is_open = @scene.preview.gates[gate].is_open
   text = if is_open { "({letter(gate)})" } else { "█{letter(gate)}█" }
   style = if is_selected { paint.changed } else if is_open { paint.strong } else { closed_gate }
   frame.put(at.column - 1, at.row, text, style)
@@ -105,7 +100,7 @@ fn Picture.draw_gate(self, edit frame: Frame, gate: Size) {
 // Draws the channel below a gate, with its units at the lower end.
 fn Picture.draw_channel(self, edit frame: Frame, gate: Size) {
   at = @layout.gates[gate]
-  end = if @canal.gates[gate].to is :junction(next) {
+  end = if @scene.preview.gates[gate].to is :junction(next) {
     @layout.junctions[next].row
   } else {
     plots_row
@@ -118,7 +113,7 @@ fn Picture.draw_channel(self, edit frame: Frame, gate: Size) {
   }
 
   // The spill's label needs the room.
-  if @spills(@canal.gates[gate].from) { return }
+  if @spills(@scene.preview.gates[gate].from) { return }
 
   before = @flow_before.through[gate]
   if units != before {

@@ -49,6 +49,14 @@ test "the gate just moved is refused, with the reason" {
   expect sitting.state.app.game.moves.size == 1
 }
 
+test "the gate just moved isn't previewed on the map or the plots" {
+  var sitting = sit_down(3)
+  before = sitting.press(" ")
+  tried = sitting.press("a")
+  expect tried.contains("»█a█×") and not tried.contains("↑") and not tried.contains("↓")
+  expect tried.replace("»█a█", " █a█").lines()[..22] == before.lines()[..22]
+}
+
 fn selected_after(keys: Str) -> Char? {
   var sitting = sit_down(2)
   _ = sitting.press(keys)
