@@ -5,6 +5,18 @@ import ./screens { words_by_line }
 
 with Fs, Disk, FileInfo, FileControl = FakeDisk.new()
 
+const readme: [u8] = embed "../README.md"
+
+test "README.md's keys lead to its picture" {
+  var sitting = sit_down(2)
+  for keys in ["h\r", "k\r"] {
+    _ = sitting.press(keys)
+    while not sitting.wait(100ms).contains("Your turn") {}
+  }
+
+  expect readme.contains("```text\n{sitting.press("d").trim_end()}\n```")
+}
+
 // Your turn
 
 test "a letter only tries a gate, and shows its effect on all three harvests" {
